@@ -1,0 +1,119 @@
+// Exact fractions of any size, which every other type in the package is built on.
+import big { Integer }
+import ./rational { Rational }
+
+// It's kept in lowest terms so that it stays small, but no answer depends on that.
+pub type Fraction { numerator: Integer, denominator: Integer }
+  claim @denominator.value() > 0
+
+// The number that a Fraction stands for, for use in claims.
+pub spec fn Fraction.value(self) -> Rational {
+  Rational { top: @numerator.value(), bottom: @denominator.value() }
+}
+
+// The proofs can't rely on lowest terms, since big's `gcd` is only tested.
+Fraction is Equal {
+  fn equals(self, other: Self) -> Bool { @compare(other) == 0 }
+}
+
+pub Fraction is Shown {
+  fn text(self) -> Text {
+    if @denominator.to_int() == 1 { "{@numerator}" } else { "{@numerator}/{@denominator}" }
+  }
+}
+
+pub fn Fraction.from_int(n: Int) -> Fraction {
+  claim result.value().top == n and result.value().bottom == 1
+
+  Fraction { numerator: Integer.from_int(n), denominator: Integer.from_int(1) }
+}
+
+pub fn Fraction.new(numerator: Int, denominator: Int) -> Fraction {
+  require denominator > 0
+  claim result.value().same(Rational { top: numerator, bottom: denominator })
+
+  (top, bottom, _) = cancel(Integer.from_int(numerator), Integer.from_int(denominator))
+  Fraction { numerator: top, denominator: bottom }
+}
+
+// Returns the numerator and the positive denominator, in lowest terms.
+pub fn Fraction.terms(self) -> (Integer, Integer) { (@numerator, @denominator) }
+
+// Returns -1, 0 or 1, as the number is negative, zero or positive.
+pub fn Fraction.sign(self) -> Int {
+  claim result == if @value().top < 0 { -1 } else if @value().top == 0 { 0 } else { 1 }
+
+  if @numerator.is_zero() { 0 } else if @numerator.negative { -1 } else { 1 }
+}
+
+// Returns -1, 0 or 1, as this number is less than, equal to or greater than the other.
+pub fn Fraction.compare(self, other: Fraction) -> Int {
+  claim result
+    == if @value().is_below(other.value()) {
+      -1
+    } else if @value().same(other.value()) {
+      0
+    } else {
+      1
+    }
+
+  @numerator.mul(other.denominator).compare(other.numerator.mul(@denominator))
+}
+
+pub fn Fraction.negated(self) -> Fraction {
+  claim result.value() == @value().negated()
+
+  Fraction { numerator: @numerator.neg(), denominator: @denominator }
+}
+
+pub fn Fraction.plus(self, other: Fraction) -> Fraction {
+  claim result.value().same(@value().plus(other.value()))
+
+  // Only a factor that the denominators share can cancel (Knuth, TAOCP 4.5.1). So adding a short
+  // fraction to a long total never takes the gcd of two long numbers, which is far slower.
+  (mine, theirs, common) = cancel(@denominator, other.denominator)
+  (numerator, rest, _) = cancel(@numerator.mul(theirs).add(other.numerator.mul(mine)), common)
+  Fraction { numerator, denominator: mine.mul(theirs).mul(rest) }
+}
+
+pub fn Fraction.minus(self, other: Fraction) -> Fraction {
+  claim result.value().same(@value().minus(other.value()))
+
+  @plus(other.negated())
+}
+
+pub fn Fraction.times(self, other: Fraction) -> Fraction {
+  claim result.value().same(@value().times(other.value()))
+
+  // Canceling first keeps one side of each gcd short, as in `plus`.
+  (my_top, their_bottom, _) = cancel(@numerator, other.denominator)
+  (their_top, my_bottom, _) = cancel(other.numerator, @denominator)
+  Fraction { numerator: my_top.mul(their_top), denominator: my_bottom.mul(their_bottom) }
+}
+
+// Divides by a positive number, which is the only kind that a percentage can be taken of.
+pub fn Fraction.over(self, base: Fraction) -> Fraction {
+  require base.sign() > 0
+  claim result.value().same(@value().over(base.value()))
+
+  @times(Fraction { numerator: base.denominator, denominator: base.numerator })
+}
+
+// Returns both numbers divided by their greatest common divisor, and then that divisor.
+fn cancel(a: Integer, b: Integer) -> (Integer, Integer, Integer) {
+  proved require b.value() > 0
+  claim result.1.value() > 0 and result.2.value() > 0
+  claim a.value() == result.0.value() * result.2.value()
+  claim b.value() == result.1.value() * result.2.value()
+
+  common = a.magnitude.gcd(b.magnitude).to_integer()
+  (divide_exactly(a, common), divide_exactly(b, common), common)
+}
+
+fn divide_exactly(n: Integer, factor: Integer) -> Integer {
+  claim factor.value() != 0 and n.value() == result.value() * factor.value()
+
+  division = n.div_rem_truncated(factor) else panic("a gcd with a positive number isn't zero")
+  if not division.remainder.is_zero() { panic("a gcd divides both of its numbers") }
+  division.quotient
+}

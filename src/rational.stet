@@ -1,0 +1,31 @@
+// Schoolbook arithmetic on fractions, in which the package's claims are written. None of it is
+// compiled, and it shares no code with the Fraction that it describes.
+
+// It only means something if `bottom` is positive.
+pub spec data Rational { top: Int, bottom: Int }
+
+// Whether two fractions are the same number, as 1/2 and 2/4 are.
+pub spec fn Rational.same(self, other: Rational) -> Bool {
+  @bottom > 0 and other.bottom > 0 and @top * other.bottom == other.top * @bottom
+}
+
+pub spec fn Rational.is_below(self, other: Rational) -> Bool {
+  @top * other.bottom < other.top * @bottom
+}
+
+pub spec fn Rational.negated(self) -> Rational { Rational { top: -@top, bottom: @bottom } }
+
+pub spec fn Rational.plus(self, other: Rational) -> Rational {
+  Rational { top: @top * other.bottom + other.top * @bottom, bottom: @bottom * other.bottom }
+}
+
+pub spec fn Rational.minus(self, other: Rational) -> Rational { @plus(other.negated()) }
+
+pub spec fn Rational.times(self, other: Rational) -> Rational {
+  Rational { top: @top * other.top, bottom: @bottom * other.bottom }
+}
+
+// Divides by a positive number.
+pub spec fn Rational.over(self, base: Rational) -> Rational {
+  @times(Rational { top: base.bottom, bottom: base.top })
+}
