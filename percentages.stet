@@ -2,9 +2,13 @@
 
 pub module
 
+import ./src/amount
 import ./src/fraction
 import ./src/rational
 
-pub type Rational = rational.Rational
-
+// Exact numbers, and the trait for what converts to one: an Int, a Decimal or a Fraction.
 pub type Fraction = fraction.Fraction
+pub trait Amount = amount.Amount
+
+// What a Fraction stands for in claims.
+pub type Rational = rational.Rational

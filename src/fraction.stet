@@ -1,5 +1,6 @@
 // Exact fractions of any size, which every other type in the package is built on.
 import big { Integer }
+import decimal
 import ./rational { Rational }
 
 // It's kept in lowest terms so that it stays small, but no answer depends on that.
@@ -32,8 +33,43 @@ pub fn Fraction.new(numerator: Int, denominator: Int) -> Fraction {
   require denominator > 0
   claim result.value().same(Rational { top: numerator, bottom: denominator })
 
-  (top, bottom, _) = cancel(Integer.from_int(numerator), Integer.from_int(denominator))
-  Fraction { numerator: top, denominator: bottom }
+  reduced(Integer.from_int(numerator), Integer.from_int(denominator))
+}
+
+// Reads a decimal number, such as "-12.50" or "1.2e7", without rounding it. Returns none for
+// anything else, and for a number of more than `max_digits` digits once it's written out, since
+// "1e999999999999" would otherwise fill the memory.
+pub fn Fraction.parse(text: Str, max_digits: Size = big.max_decimal_digits) -> Fraction? {
+  written = try decimal.split(text)
+  (digits, exponent) = written.significant()
+  if digits.is_empty() { return Fraction.from_int(0) }
+  if exponent > max_digits - digits.size or exponent < -max_digits { return none }
+
+  magnitude = try Integer.parse_decimal(digits, max_digits)
+  numerator = if written.is_negative { magnitude.neg() } else { magnitude }
+  reduced(numerator.mul(power_of_ten(max(exponent, 0))), power_of_ten(max(-exponent, 0)))
+}
+
+// Returns the number that the float prints as, so 0.1 is 1/10, or none for NaN or an infinity.
+pub fn Fraction.from_float(x: F64) -> Fraction? { Fraction.parse("{x}") }
+
+// Returns the nearest float, or none if the number is too large for one.
+pub fn Fraction.to_float(self) -> F64? { @numerator.divide_to_float(@denominator) }
+
+// Writes the number with exactly `places` decimals. One that rounds to zero has no sign.
+pub fn Fraction.to_fixed(self, places: Size, rounding: Round = :half_up) -> Text {
+  units = @numerator.mul(power_of_ten(places)).div_rounded(@denominator, rounding)
+    else panic("a denominator isn't zero")
+  sign = if units.negative { "-" } else { "" }
+  digits = units.magnitude.decimal().pad_start(places + 1, '0')
+  if places == 0 { return "{sign}{digits}" }
+  "{sign}{digits.first_bytes(digits.size - places)}.{digits.last_bytes(places)}"
+}
+
+// Does what `to_fixed` does, and puts a + before a number that rounds to more than zero.
+pub fn Fraction.to_signed_fixed(self, places: Size, rounding: Round = :half_up) -> Text {
+  text = @to_fixed(places, rounding)
+  if @sign() > 0 and text.bytes.any(byte => byte is '1'..='9') { "+{text}" } else { text }
 }
 
 // Returns the numerator and the positive denominator, in lowest terms.
@@ -97,6 +133,20 @@ pub fn Fraction.over(self, base: Fraction) -> Fraction {
   claim result.value().same(@value().over(base.value()))
 
   @times(Fraction { numerator: base.denominator, denominator: base.numerator })
+}
+
+fn power_of_ten(exponent: Size) -> Integer {
+  claim result.value() > 0
+
+  Integer.from_int(10).pow(exponent)
+}
+
+fn reduced(top: Integer, bottom: Integer) -> Fraction {
+  proved require bottom.value() > 0
+  claim result.value().same(Rational { top: top.value(), bottom: bottom.value() })
+
+  (numerator, denominator, _) = cancel(top, bottom)
+  Fraction { numerator, denominator }
 }
 
 // Returns both numbers divided by their greatest common divisor, and then that divisor.

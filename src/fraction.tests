@@ -2,7 +2,7 @@ type Top = Int where -60 <= it <= 60
 type Bottom = Int where 1 <= it <= 60
 
 // Prints a fraction in lowest terms, using only Ints.
-fn reduced(top: Int, bottom: Int) -> Text {
+fn lowest_terms(top: Int, bottom: Int) -> Text {
   common = Int(top.gcd(bottom))
   if bottom == common { "{top / common}" } else { "{top / common}/{bottom / common}" }
 }
@@ -15,10 +15,10 @@ test "arithmetic gives the schoolbook answer in lowest terms" (
 ) {
   x = Fraction(a, b)
   y = Fraction(c, d)
-  expect "{x.plus(y)}" == reduced(a * d + c * b, b * d)
-  expect "{x.minus(y)}" == reduced(a * d - c * b, b * d)
-  expect "{x.times(y)}" == reduced(a * c, b * d)
-  if c > 0 { expect "{x.over(y)}" == reduced(a * d, b * c) }
+  expect "{x.plus(y)}" == lowest_terms(a * d + c * b, b * d)
+  expect "{x.minus(y)}" == lowest_terms(a * d - c * b, b * d)
+  expect "{x.times(y)}" == lowest_terms(a * c, b * d)
+  if c > 0 { expect "{x.over(y)}" == lowest_terms(a * d, b * c) }
   expect x.compare(y) == (a * d - c * b).sign()
   expect (x == y) == (a * d == c * b)
 }
@@ -30,4 +30,39 @@ test "numbers can outgrow an Int" {
   lowest = Fraction.from_int(Int.min_value())
   expect "{lowest.negated()}" == "9223372036854775808"
   expect "{lowest.times(lowest).over(Fraction(3, 1))}" == "85070591730234615865843651857942052864/3"
+}
+
+expect Fraction.parse("-12.50") == Fraction(-25, 2)
+expect Fraction.parse("+1.2e3") == Fraction(1200, 1)
+expect Fraction.parse("-0.00e999999999999") == Fraction(0, 1)
+expect Fraction.parse(each("", ".", "1,5", " 1", "5%", "1/2", "inf")) is none
+expect Fraction.parse(each("1e999999999999999999999", "1e-999999999999999999999")) is none
+expect Fraction.parse(each("999", "1e2", "0.001", "1.23"), max_digits: 3) is not none
+expect Fraction.parse(each("9999", "1e3", "0.0001", "1.234"), max_digits: 3) is none
+
+expect Fraction.from_float(0.1) == Fraction(1, 10)
+expect Fraction.from_float(each(0.0 / 0.0, F64.infinity())) is none
+expect Fraction.parse("1e400")?.to_float() is none
+
+test "a finite float comes back unchanged" (x: F64) {
+  if x.is_finite() { expect Fraction.from_float(x)?.to_float() == x }
+}
+
+test "so do the largest and smallest floats" {
+  x = each(F64.max_value(), F64.from_bits(1))
+  expect Fraction.from_float(x)?.to_float() == x
+}
+
+expect Fraction(2, 3).to_fixed(2) == "0.67"
+expect Fraction(-1, 8).to_fixed(2) == "-0.13"
+expect Fraction(-1, 8).to_fixed(2, :half_even) == "-0.12"
+expect Fraction(1999, 2).to_fixed(0) == "1000"
+expect Fraction(1, 20).to_signed_fixed(1) == "+0.1"
+expect Fraction(each(-1, 0, 1), 21).to_signed_fixed(1) == "0.0"
+
+test "text is rounded as a Decimal is" (top: i32, bottom: Bottom, rounding: Round) {
+  thousandths = Int(top).mul_div(1000, bottom, rounding) else panic("that fits in an Int")
+  text = Fraction(top, bottom).to_fixed(3, rounding)
+  expect text == decimal.text(thousandths, 3)
+  expect Fraction.parse(text) == Fraction(thousandths, 1000)
 }
