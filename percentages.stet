@@ -3,8 +3,13 @@
 pub module
 
 import ./src/amount
+import ./src/change
 import ./src/fraction
 import ./src/rational
+
+// A relative change, such as +25%.
+pub type Change = change.Change
+pub type BaseError = change.BaseError
 
 // Exact numbers, and the trait for what converts to one: an Int, a Decimal or a Fraction.
 pub type Fraction = fraction.Fraction

@@ -1,0 +1,88 @@
+// Relative changes, which multiply and never add.
+import ./amount { Amount }
+import ./fraction { Fraction }
+
+// Why there's no relative change from some amount.
+pub type BaseError = zero_base | negative_base
+
+BaseError is Shown {
+  fn text(self) -> Text {
+    match self {
+      :zero_base =>
+        "a relative change can't start from zero, since every percentage of zero is zero"
+      :negative_base =>
+        "a relative change can't start from a negative amount, since a rise would read as a fall"
+    }
+  }
+}
+
+// A relative change, such as +25%. Its `factor` is what it multiplies an amount by, such as 5/4.
+// That's zero or negative if the amount ends at or below zero.
+pub type Change { pub readonly factor: Fraction }
+
+Change is Equal
+
+pub Change is Shown {
+  fn text(self) -> Text { @format(1) }
+}
+
+// Returns 0%.
+pub fn Change.unchanged() -> Change { Change { factor: Fraction.from_int(1) } }
+
+// `Change.from_percent(-20)` is a fall of 20%.
+pub fn Change.from_percent(percent: any Amount) -> Change {
+  Change { factor: percent.to_fraction().times(Fraction(1, 100)).plus(Fraction.from_int(1)) }
+}
+
+// Returns the change that takes `before` to `after`.
+pub fn Change.between(before: any Amount, after: any Amount) -> Change fails BaseError {
+  spec base = before.to_fraction().value()
+
+  claim if base.top == 0 {
+    fails :zero_base
+  } else if base.top < 0 {
+    fails :negative_base
+  } else {
+    succeeds and result.factor.value().same(after.to_fraction().value().over(base))
+  }
+
+  start = before.to_fraction()
+  check_base(start)
+  Change { factor: after.to_fraction().over(start) }
+}
+
+// Returns what `base` becomes after this change.
+pub fn Change.apply(self, base: any Amount) -> Fraction fails BaseError {
+  spec amount = base.to_fraction().value()
+
+  claim if amount.top == 0 {
+    fails :zero_base
+  } else if amount.top < 0 {
+    fails :negative_base
+  } else {
+    succeeds and result.value().same(amount.times(@factor.value()))
+  }
+
+  start = base.to_fraction()
+  check_base(start)
+  start.times(@factor)
+}
+
+// Returns the exact percentage, such as 25 for +25%.
+pub fn Change.percent(self) -> Fraction {
+  @factor.minus(Fraction.from_int(1)).times(Fraction.from_int(100))
+}
+
+// Returns -1, 0 or 1, as this change is below, equal to or above the other. -20% is below +5%.
+pub fn Change.compare(self, other: Change) -> Int { @factor.compare(other.factor) }
+
+// Writes the change with `places` decimals, as in "+12.5%".
+pub fn Change.format(self, places: Size, rounding: Round = :half_up) -> Text {
+  "{@percent().to_signed_fixed(places, rounding)}%"
+}
+
+// Refuses an amount that a relative change can't start from.
+pub fn check_base(base: Fraction) fails BaseError {
+  if base.sign() == 0 { fail :zero_base }
+  if base.sign() < 0 { fail :negative_base }
+}

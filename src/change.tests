@@ -1,0 +1,36 @@
+type Usd = Decimal(2)
+
+expect Change.between(80, 100) == Change.from_percent(25)
+expect Change.between(Usd(19.99), Usd(19.99)) == Change.unchanged()
+expect Change.between(3, 4).percent() == Fraction(100, 3)
+expect Change.from_percent(Usd(12.5)).apply(80) == Fraction(90, 1)
+expect Change.from_percent(-20).compare(Change.from_percent(5)) == -1
+
+expect "{Change.between(3, 4)} {Change.between(4, 3)} {Change.unchanged()}" == "+33.3% -25.0% 0.0%"
+expect Change.between(3, 5).format(2, :down) == "+66.66%"
+
+test "a change may end at or below zero" {
+  expect Change.between(100, 0) == Change.from_percent(-100)
+  expect Change.between(100, -50) == Change.from_percent(-150)
+}
+
+test "a zero or negative base is refused with its reason" {
+  after = each(-10, 0, 10)
+  expect Change.between(0, after) fails :zero_base
+  expect Change.between(Usd(-0.01), after) fails :negative_base
+  expect Change.from_percent(after).apply(0) fails :zero_base
+  expect Change.from_percent(after).apply(-10) fails :negative_base
+}
+
+expect "{BaseError.zero_base}".contains("from zero")
+expect "{BaseError.negative_base}".contains("from a negative amount")
+
+test "the change between two amounts takes one to the other" (before: Int, after: Int) {
+  if before <= 0 {
+    expect Change.between(before, after) fails
+  } else {
+    change = Change.between(before, after)
+    expect change.apply(before) == Fraction.from_int(after)
+    expect Change.from_percent(change.percent()) == change
+  }
+}
