@@ -1,6 +1,7 @@
 // Relative changes, which multiply and never add.
 import ./amount { Amount }
 import ./fraction { Fraction }
+import ./rational { exact }
 
 // Why there's no relative change from some amount.
 pub type BaseError = zero_base | negative_base
@@ -66,6 +67,43 @@ pub fn Change.apply(self, base: any Amount) -> Fraction fails BaseError {
   start = base.to_fraction()
   check_base(start)
   start.times(@factor)
+}
+
+// Returns this change followed by `next`, so +10% and then +10% is +21%. If this one ends at or
+// below zero, then `next` has no base to start from.
+pub fn Change.then(self, next: Change) -> Change fails BaseError {
+  claim if @factor.value().top == 0 {
+    fails :zero_base
+  } else if @factor.value().top < 0 {
+    fails :negative_base
+  } else {
+    succeeds and result.factor.value().same(@factor.value().times(next.factor.value()))
+  }
+
+  check_base(@factor)
+  Change { factor: @factor.times(next.factor) }
+}
+
+// Returns the changes one after another, or no change if there are none. Only the last may end at
+// or below zero.
+pub fn Change.chain(changes: [Change]) -> Change fails BaseError {
+  var total = Change.unchanged()
+  for change in changes { total = total.then(change) }
+  total
+}
+
+// Returns the change that undoes this one, so +25% gives -20%. It starts where this one ends, so
+// that has to be above zero.
+pub fn Change.reversed(self) -> Change fails BaseError {
+  claim if @factor.value().top == 0 {
+    fails :zero_base
+  } else if @factor.value().top < 0 {
+    fails :negative_base
+  } else {
+    succeeds and result.factor.value().same(exact(1).over(@factor.value()))
+  }
+
+  Change.between(@factor, 1)
 }
 
 // Returns the exact percentage, such as 25 for +25%.

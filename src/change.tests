@@ -34,3 +34,36 @@ test "the change between two amounts takes one to the other" (before: Int, after
     expect Change.from_percent(change.percent()) == change
   }
 }
+
+expect Change.from_percent(10).then(Change.from_percent(10)) == Change.from_percent(21)
+expect Change.from_percent(50).then(Change.from_percent(-50)) == Change.from_percent(-25)
+expect Change.from_percent(25).reversed() == Change.from_percent(-20)
+expect Change.chain([]) == Change.unchanged()
+
+test "nothing follows a change that ends at or below zero" {
+  (fall, reason) = each((-100, BaseError.zero_base), (-150, BaseError.negative_base))
+  change = Change.from_percent(fall)
+  expect change.reversed() fails e and e == reason
+  expect change.then(change) fails e and e == reason
+  expect Change.chain([Change.from_percent(5), change, Change.unchanged()]) fails e and e == reason
+  expect Change.chain([Change.unchanged(), change]) == change
+}
+
+type Positive = Int where it > 0
+
+test "a chain is the change from first to last" (first: Positive, middle: [Positive], last: Int) {
+  var steps = List<Change>(), previous: Int = first
+  for amount in middle {
+    steps.push(Change.between(previous, amount))
+    previous = amount
+  }
+
+  steps.push(Change.between(previous, last))
+  expect Change.chain(steps) == Change.between(first, last)
+}
+
+test "a long chain is undone exactly" {
+  growth = Change.chain(List.filled(500, Change.from_percent(Usd(0.37))))
+  expect growth.format(4) == "+533.8144%"
+  expect growth.then(growth.reversed()) == Change.unchanged()
+}

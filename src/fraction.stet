@@ -1,7 +1,7 @@
 // Exact fractions of any size, which every other type in the package is built on.
 import big { Integer }
 import decimal
-import ./rational { Rational }
+import ./rational { Rational, exact }
 
 // It's kept in lowest terms so that it stays small, but no answer depends on that.
 pub type Fraction { numerator: Integer, denominator: Integer }
@@ -24,7 +24,7 @@ pub Fraction is Shown {
 }
 
 pub fn Fraction.from_int(n: Int) -> Fraction {
-  claim result.value().top == n and result.value().bottom == 1
+  claim result.value() == exact(n)
 
   Fraction { numerator: Integer.from_int(n), denominator: Integer.from_int(1) }
 }

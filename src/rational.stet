@@ -4,6 +4,8 @@
 // It only means something if `bottom` is positive.
 pub spec data Rational { top: Int, bottom: Int }
 
+pub spec fn exact(n: Int) -> Rational { Rational { top: n, bottom: 1 } }
+
 // Whether two fractions are the same number, as 1/2 and 2/4 are.
 pub spec fn Rational.same(self, other: Rational) -> Bool {
   @bottom > 0 and other.bottom > 0 and @top * other.bottom == other.top * @bottom
@@ -28,4 +30,19 @@ pub spec fn Rational.times(self, other: Rational) -> Rational {
 // Divides by a positive number.
 pub spec fn Rational.over(self, base: Rational) -> Rational {
   @times(Rational { top: base.bottom, bottom: base.top })
+}
+
+// A Fraction cancels common factors as it goes, so its terms differ from the schoolbook ones. These
+// lemmas say that it makes no difference to what's worked out next.
+
+pub proof fn same_is_transitive(a: Rational, b: Rational, c: Rational) {
+  require a.same(b), b.same(c)
+  claim a.same(c)
+}
+
+pub proof fn same_product(product: Rational, a: Rational, b: Rational, x: Rational, y: Rational) {
+  require product.same(a.times(b)), a.same(x), b.same(y)
+  claim product.same(x.times(y))
+
+  same_is_transitive(product, a.times(b), x.times(y))
 }

@@ -1,0 +1,58 @@
+// Laws that span several calls. Each function makes the calls, and claims that none is refused and
+// that the law holds. This file is only here for its proofs, and users can't import it.
+import ./percentages { Change, Fraction }
+import ./src/rational { exact, same_is_transitive, same_product }
+
+pub fn a_change_and_its_reverse_cancel(change: Change) -> Bool {
+  require change.factor.sign() > 0
+  claim succeeds and result
+
+  back = change.reversed()
+  change.then(back) == Change.unchanged() and back.then(change) == Change.unchanged()
+}
+
+// The same rule as its user would feel it: no amount drifts when a change is made and then undone.
+pub fn undoing_a_change_restores_the_amount(change: Change, amount: Fraction) -> Bool {
+  require change.factor.sign() > 0, amount.sign() > 0
+  claim succeeds and result
+
+  changed = change.apply(amount)
+  back = change.reversed()
+  restored = back.apply(changed)
+
+  spec (a, factor) = (amount.value(), change.factor.value())
+  spec (there, inverse) = (a.times(factor), exact(1).over(factor))
+  proof same_product(restored.value(), changed.value(), back.factor.value(), there, inverse)
+  proof same_is_transitive(restored.value(), there.times(inverse), a)
+  restored == amount
+}
+
+pub fn a_change_leads_to_where_it_was_measured(before: Fraction, after: Fraction) -> Bool {
+  require before.sign() > 0
+  claim succeeds and result
+
+  change = Change.between(before, after)
+  reached = change.apply(before)
+
+  spec (a, b) = (before.value(), after.value())
+  proof same_product(reached.value(), a, change.factor.value(), a, b.over(a))
+  proof same_is_transitive(reached.value(), a.times(b.over(a)), b)
+  reached == after
+}
+
+pub fn chaining_skips_the_middle(first: Fraction, middle: Fraction, last: Fraction) -> Bool {
+  require first.sign() > 0, middle.sign() > 0
+  claim succeeds and result
+
+  early = Change.between(first, middle)
+  late = Change.between(middle, last)
+  chained = early.then(late)
+  direct = Change.between(first, last)
+
+  spec (a, b, c) = (first.value(), middle.value(), last.value())
+  spec total = chained.factor.value()
+  proof same_product(total, early.factor.value(), late.factor.value(), b.over(a), c.over(b))
+  proof same_is_transitive(total, b.over(a).times(c.over(b)), c.over(a))
+  proof same_is_transitive(total, c.over(a), direct.factor.value())
+  chained == direct
+}
