@@ -6,6 +6,11 @@ import ./src/amount
 import ./src/change
 import ./src/fraction
 import ./src/rational
+import ./src/share
+
+// A part of a whole, such as 30 of 200.
+pub type Share = share.Share
+pub type CountError = share.CountError
 
 // A relative change, such as +25%.
 pub type Change = change.Change

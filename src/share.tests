@@ -1,0 +1,34 @@
+expect "{Share(30, 200)}" == "15.0% (30 of 200)"
+expect Share(2, 3).format(0, :down) == "66%"
+expect Share(1, 3).percent() == Fraction(100, 3)
+expect Share(30, 200).complement() == Share(170, 200)
+expect Share(1, 2) != Share(50, 100) and Share(1, 2).compare(Share(50, 100)) == 0
+expect Share(1, 3).compare(Share(1, 2)) == -1
+
+test "impossible counts are refused with their reason" {
+  expect Share(-1, 5) fails :negative_count
+  expect Share(0, -5) fails :negative_count
+  expect Share(6, 5) fails :part_exceeds_whole
+  expect Share(1, 0) fails :part_exceeds_whole
+  expect Share(0, 0) fails :empty_whole
+  expect Share.pool([]) fails :empty_whole
+}
+
+test "pooling adds the counts, and doesn't average the percentages" {
+  expect "{Share.pool([Share(1, 2), Share(9, 98)])}" == "10.0% (10 of 100)"
+}
+
+test "pooling works up to the largest Int" {
+  most = Int.max_value()
+  expect Share.pool([Share(most - 1, most - 1), Share(1, 1)]) == Share(most, most)
+  expect Share.pool([Share(0, most), Share(0, 1)]) fails :too_many
+}
+
+test "a pooled share lies between its groups" (a: Share, b: Share) {
+  if a.whole > Int.max_value() - b.whole {
+    expect Share.pool([a, b]) fails :too_many
+  } else {
+    pooled = Share.pool([a, b])
+    expect a.compare(pooled) == a.compare(b) and pooled.compare(b) == a.compare(b)
+  }
+}
