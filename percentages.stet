@@ -5,12 +5,16 @@ pub module
 import ./src/amount
 import ./src/change
 import ./src/fraction
+import ./src/points
 import ./src/rational
 import ./src/share
 
 // A part of a whole, such as 30 of 200.
 pub type Share = share.Share
 pub type CountError = share.CountError
+
+// A difference in percentage points, such as +5 pp.
+pub type Points = points.Points
 
 // A relative change, such as +25%.
 pub type Change = change.Change

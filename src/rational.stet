@@ -40,6 +40,13 @@ pub proof fn same_is_transitive(a: Rational, b: Rational, c: Rational) {
   claim a.same(c)
 }
 
+pub proof fn same_sum(sum: Rational, a: Rational, b: Rational, x: Rational, y: Rational) {
+  require sum.same(a.plus(b)), a.same(x), b.same(y)
+  claim sum.same(x.plus(y))
+
+  same_is_transitive(sum, a.plus(b), x.plus(y))
+}
+
 pub proof fn same_product(product: Rational, a: Rational, b: Rational, x: Rational, y: Rational) {
   require product.same(a.times(b)), a.same(x), b.same(y)
   claim product.same(x.times(y))

@@ -1,6 +1,8 @@
 // Shares, which keep their counts so that they can be pooled.
+import ./change { BaseError, Change }
 import ./fraction { Fraction }
-import ./rational { Rational }
+import ./points { Points }
+import ./rational { Rational, exact, same_product, same_sum }
 
 // Why some counts aren't a share.
 pub type CountError = negative_count | part_exceeds_whole | empty_whole | too_many
@@ -62,18 +64,49 @@ pub fn Share.pool(shares: [Share]) -> Share fails CountError {
 // Returns the rest of the whole, so 30 of 200 gives 170 of 200.
 pub fn Share.complement(self) -> Share { Share { part: @whole - @part, whole: @whole } }
 
-// Returns the exact proportion, from 0 to 1.
-pub fn Share.rate(self) -> Fraction {
-  claim result.value().same(Rational { top: @part, bottom: @whole })
+// Returns the movement in percentage points, so from 10% to 15% is +5 pp.
+pub fn Share.points_to(self, after: Share) -> Points {
+  claim result.amount.value().same(after.exact_percent().minus(@exact_percent()))
 
-  Fraction(@part, @whole)
+  (from, to) = (@percent(), after.percent())
+  movement = to.minus(from)
+  proof same_sum(
+    movement.value(),
+    to.value(),
+    from.value().negated(),
+    after.exact_percent(),
+    @exact_percent().negated(),
+  )
+  Points(movement)
+}
+
+// Returns the relative change in the percentage, so from 10% to 15% is +50%.
+pub fn Share.change_to(self, after: Share) -> Change fails BaseError {
+  claim if @part == 0 { fails :zero_base } else { succeeds }
+
+  Change.between(@percent(), after.percent())
 }
 
 // Returns the exact percentage, from 0 to 100.
-pub fn Share.percent(self) -> Fraction { @rate().times(Fraction.from_int(100)) }
+pub fn Share.percent(self) -> Fraction {
+  claim result.value().same(@exact_percent())
+
+  (rate, hundred) = (Fraction(@part, @whole), Fraction.from_int(100))
+  percent = rate.times(hundred)
+  proof same_product(
+    percent.value(),
+    rate.value(),
+    exact(100),
+    Rational { top: @part, bottom: @whole },
+    exact(100),
+  )
+  percent
+}
+
+pub spec fn Share.exact_percent(self) -> Rational { Rational { top: 100 * @part, bottom: @whole } }
 
 // Returns -1, 0 or 1, as this share's percentage is below, equal to or above the other's.
-pub fn Share.compare(self, other: Share) -> Int { @rate().compare(other.rate()) }
+pub fn Share.compare(self, other: Share) -> Int { @percent().compare(other.percent()) }
 
 // Writes the percentage with `places` decimals, as in "15.0%".
 pub fn Share.format(self, places: Size, rounding: Round = :half_up) -> Text {

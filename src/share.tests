@@ -32,3 +32,18 @@ test "a pooled share lies between its groups" (a: Share, b: Share) {
     expect a.compare(pooled) == a.compare(b) and pooled.compare(b) == a.compare(b)
   }
 }
+
+test "from 10% to 15% is five points, and a relative rise of half" {
+  expect Share(10, 100).points_to(Share(30, 200)) == Points(5)
+  expect Share(10, 100).change_to(Share(30, 200)) == Change.from_percent(50)
+}
+
+test "a share of 0% moves by points, but has no relative change" {
+  expect Share(0, 10).points_to(Share(1, 10)) == Points(10)
+  expect Share(0, 10).change_to(Share(each(0, 1), 10)) fails :zero_base
+}
+
+test "movements in points add up" (a: Share, b: Share, c: Share) {
+  expect a.points_to(b).plus(b.points_to(c)) == a.points_to(c)
+  expect a.complement().points_to(b.complement()) == a.points_to(b).negated()
+}

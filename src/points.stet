@@ -1,0 +1,29 @@
+// Differences in percentage points, which add and never compound.
+import ./amount { Amount }
+import ./fraction { Fraction }
+
+// The gap between two percentages. Its `amount` is in points, so it's 5 from 10% to 15%.
+pub type Points { pub readonly amount: Fraction }
+
+Points is Equal
+
+pub Points is Shown {
+  fn text(self) -> Text { @format(1) }
+}
+
+// `Points(5)` is a rise of five percentage points.
+pub fn Points.new(amount: any Amount) -> Points { Points { amount: amount.to_fraction() } }
+
+pub fn Points.plus(self, other: Points) -> Points { Points { amount: @amount.plus(other.amount) } }
+
+pub fn Points.minus(self, other: Points) -> Points { @plus(other.negated()) }
+
+pub fn Points.negated(self) -> Points { Points { amount: @amount.negated() } }
+
+// Returns -1, 0 or 1, as this difference is below, equal to or above the other.
+pub fn Points.compare(self, other: Points) -> Int { @amount.compare(other.amount) }
+
+// Writes the difference with `places` decimals, as in "+5.0 pp".
+pub fn Points.format(self, places: Size, rounding: Round = :half_up) -> Text {
+  "{@amount.to_signed_fixed(places, rounding)} pp"
+}
