@@ -3,6 +3,7 @@
 pub module
 
 import ./src/amount
+import ./src/breakdown
 import ./src/change
 import ./src/fraction
 import ./src/points
@@ -19,6 +20,11 @@ pub type Points = points.Points
 // A relative change, such as +25%.
 pub type Change = change.Change
 pub type BaseError = change.BaseError
+
+// What drove a movement in an overall share.
+pub type Breakdown = breakdown.Breakdown
+pub type Group = breakdown.Group
+pub type Driver = breakdown.Driver
 
 // Exact numbers, and the trait for what converts to one: an Int, a Decimal or a Fraction.
 pub type Fraction = fraction.Fraction
