@@ -1,7 +1,7 @@
 // Laws that span several calls. Each function makes the calls, and claims that none is refused and
 // that the law holds. This file is only here for its proofs, and users can't import it.
-import ./percentages { Change, Fraction }
-import ./src/rational { exact, same_is_transitive, same_product }
+import ./percentages { Breakdown, Change, Fraction }
+import ./src/rational { exact, same_is_transitive, same_product, same_sum }
 
 pub fn a_change_and_its_reverse_cancel(change: Change) -> Bool {
   require change.factor.sign() > 0
@@ -55,4 +55,18 @@ pub fn chaining_skips_the_middle(first: Fraction, middle: Fraction, last: Fracti
   proof same_is_transitive(total, b.over(a).times(c.over(b)), c.over(a))
   proof same_is_transitive(total, c.over(a), direct.factor.value())
   chained == direct
+}
+
+// Breakdown's own claim, as a user would test it.
+pub fn the_effects_add_up_to_the_movement(breakdown: Breakdown) -> Bool {
+  claim result
+
+  both = breakdown.within.plus(breakdown.mix)
+  movement = breakdown.movement()
+
+  spec effects = breakdown.within.amount.value().plus(breakdown.mix.amount.value())
+  spec moved = breakdown.after.exact_percent().minus(breakdown.before.exact_percent())
+  proof same_is_transitive(both.amount.value(), effects, moved)
+  proof same_is_transitive(both.amount.value(), moved, movement.amount.value())
+  both == movement
 }

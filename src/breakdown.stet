@@ -1,7 +1,10 @@
 // Splits a movement in an overall share into change within its groups and change in their mix, by
 // Kitagawa's method (1955).
+part proofs/breakdown
+
 import ./fraction { Fraction }
 import ./points { Points }
+import ./rational { Rational, exact, same_difference, same_is_transitive, same_product, same_sum }
 import ./share { CountError, Share }
 
 // A group's share in two periods. It's none for a period in which the group had no members.
@@ -21,42 +24,130 @@ pub type Breakdown {
   // One for each group, in the order that they were given.
   pub readonly drivers: List<Driver>,
 }
+  // The two effects add up exactly to the overall movement.
+  claim total(@within, @mix).same(@after.exact_percent().minus(@before.exact_percent()))
+
+pub spec fn total(within: Points, mix: Points) -> Rational {
+  within.amount.value().plus(mix.amount.value())
+}
 
 Breakdown is Equal
 
 // Fails if either period has no members at all, or too many to count.
 pub fn Breakdown.new(groups: [Group]) -> Breakdown fails CountError {
+  spec all = tally(groups)
+
+  claim succeeds
+    == (0 < all.whole_before <= Int.max_value() and 0 < all.whole_after <= Int.max_value())
+  claim if succeeds {
+    result.before.part == all.part_before and result.before.whole == all.whole_before
+  }
+
+  claim if succeeds {
+    result.after.part == all.part_after and result.after.whole == all.whole_after
+  }
+
+  proof pooling_is_tallying(groups)
   before = Share.pool(groups.filter_map(group => group.before))
   after = Share.pool(groups.filter_map(group => group.after))
-  baseline = midpoint(before.percent(), after.percent())
+  overall = Overall {
+    whole_before: before.whole,
+    whole_after: after.whole,
+    baseline: midpoint(before.percent(), after.percent()),
+  }
 
   var within = Points(0), mix = Points(0), drivers = List<Driver>()
-  for group in groups {
-    driver = group.driver(before.whole, after.whole, baseline)
+  for at, group in groups {
+    invariant total(within, mix).same(overall.contribution(tally(groups[..at])))
+
+    driver = overall.driver(group)
+    spec (old_within, old_mix) = (within, mix)
     within = within.plus(driver.within)
     mix = mix.plus(driver.mix)
+    proof contributions_add(overall, groups, at, old_within, old_mix, driver, within, mix)
     drivers.push(driver)
   }
 
+  proof everyone_contributes_the_movement(overall, all, total(within, mix))
   Breakdown { before, after, within, mix, drivers }
 }
 
 // Returns how far the overall share moved.
 pub fn Breakdown.movement(self) -> Points { @before.points_to(@after) }
 
-// Taking `baseline` from each group's percentage leaves the total mix effect as it is, since the
-// shifts in weight add up to zero. Without it, even the worst group would get credit for growing.
-fn Group.driver(self, whole_before: Int, whole_after: Int, baseline: Fraction) -> Driver {
-  // A group that's in only one period has no movement of its own, so all of its effect is mix.
-  first = @before else @after else return Driver { name: @name, within: Points(0), mix: Points(0) }
-  last = @after else first
-  (from, to) = (first.percent(), last.percent())
-  old_weight = Fraction(@before?.whole else 0, whole_before)
-  new_weight = Fraction(@after?.whole else 0, whole_after)
+// What each group is measured against. Taking `baseline` from a group's percentage leaves the total
+// mix effect as it is, since the shifts in weight add up to zero. Without it, even the worst group
+// would get credit for growing.
+type Overall { whole_before: Int, whole_after: Int, baseline: Fraction }
+  claim @whole_before > 0 and @whole_after > 0
 
-  within = midpoint(old_weight, new_weight).times(to.minus(from))
-  mix = new_weight.minus(old_weight).times(midpoint(from, to).minus(baseline))
-  Driver { name: @name, within: Points(within), mix: Points(mix) }
+fn Overall.driver(self, group: Group) -> Driver {
+  claim total(result.within, result.mix).same(@contribution(group.tally()))
+
+  // A group that's in only one period has no movement of its own, so all of its effect is mix.
+  first = group.before
+    else group.after
+    else return Driver { name: group.name, within: Points(0), mix: Points(0) }
+  last = group.after else first
+
+  before = standing(first, group.before?.whole else 0, @whole_before, @baseline)
+  after = standing(last, group.after?.whole else 0, @whole_after, @baseline)
+  within = Points(mean_times_shift(before.weight, after.weight, before.lead, after.lead))
+  mix = Points(mean_times_shift(before.lead, after.lead, before.weight, after.weight))
+
+  proof effects_make_the_contribution(self, group.tally(), before, after, within, mix)
+  Driver { name: group.name, within, mix }
 }
 
-fn midpoint(a: Fraction, b: Fraction) -> Fraction { a.plus(b).times(Fraction(1, 2)) }
+// A group in one period: its proportion of all members, and its points above the baseline.
+type Standing { weight: Fraction, lead: Fraction }
+
+fn standing(share: Share, members: Int, everyone: Int, baseline: Fraction) -> Standing {
+  proved require everyone > 0 and (members == 0 or members == share.whole)
+  claim result.pull()
+    .same(pull_of(if members == 0 { 0 } else { share.part }, members, everyone, baseline))
+
+  percent = share.percent()
+  found = Standing { weight: Fraction(members, everyone), lead: percent.minus(baseline) }
+  proof pull_is_linear(found, percent.value(), share, members, everyone, baseline)
+  found
+}
+
+// Returns what a product gains when one factor shifts, while the other is held at its mean.
+fn mean_times_shift(
+  held_before: Fraction,
+  held_after: Fraction,
+  from: Fraction,
+  to: Fraction,
+) -> Fraction {
+  spec exact_mean = mean(held_before, held_after)
+  spec exact_shift = to.value().minus(from.value())
+
+  claim result.value().same(exact_mean.times(exact_shift))
+
+  (held, shift) = (midpoint(held_before, held_after), to.minus(from))
+  gain = held.times(shift)
+  proof same_product(gain.value(), held.value(), shift.value(), exact_mean, exact_shift)
+  gain
+}
+
+fn midpoint(a: Fraction, b: Fraction) -> Fraction {
+  claim result.value().same(mean(a, b))
+
+  sum = a.plus(b)
+  middle = sum.over(Fraction.from_int(2))
+  proof same_product(middle.value(), sum.value(), half(), a.value().plus(b.value()), half())
+  middle
+}
+
+// The counts of some groups, added up for the claims above.
+pub spec data Tally { part_before: Int, whole_before: Int, part_after: Int, whole_after: Int }
+
+pub spec fn tally(groups: [Group]) -> Tally {
+  Tally {
+    part_before: groups.sum(group => group.before?.part else 0),
+    whole_before: groups.sum(group => group.before?.whole else 0),
+    part_after: groups.sum(group => group.after?.part else 0),
+    whole_after: groups.sum(group => group.after?.whole else 0),
+  }
+}

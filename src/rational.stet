@@ -47,6 +47,13 @@ pub proof fn same_sum(sum: Rational, a: Rational, b: Rational, x: Rational, y: R
   same_is_transitive(sum, a.plus(b), x.plus(y))
 }
 
+pub proof fn same_difference(gap: Rational, a: Rational, b: Rational, x: Rational, y: Rational) {
+  require gap.same(a.minus(b)), a.same(x), b.same(y)
+  claim gap.same(x.minus(y))
+
+  same_sum(gap, a, b.negated(), x, y.negated())
+}
+
 pub proof fn same_product(product: Rational, a: Rational, b: Rational, x: Rational, y: Rational) {
   require product.same(a.times(b)), a.same(x), b.same(y)
   claim product.same(x.times(y))

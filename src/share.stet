@@ -2,7 +2,7 @@
 import ./change { BaseError, Change }
 import ./fraction { Fraction }
 import ./points { Points }
-import ./rational { Rational, exact, same_product, same_sum }
+import ./rational { Rational, exact, same_difference, same_product }
 
 // Why some counts aren't a share.
 pub type CountError = negative_count | part_exceeds_whole | empty_whole | too_many
@@ -70,12 +70,12 @@ pub fn Share.points_to(self, after: Share) -> Points {
 
   (from, to) = (@percent(), after.percent())
   movement = to.minus(from)
-  proof same_sum(
+  proof same_difference(
     movement.value(),
     to.value(),
-    from.value().negated(),
+    from.value(),
     after.exact_percent(),
-    @exact_percent().negated(),
+    @exact_percent(),
   )
   Points(movement)
 }

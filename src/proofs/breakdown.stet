@@ -1,0 +1,158 @@
+// Why the effects add up. A group's pull on the overall share is its weight times its lead. Its two
+// effects add up to the change in that pull, and the pull is linear in the group's counts. So the
+// effects of all the groups add up to the change in the pull of everyone, which is the movement.
+part of breakdown
+
+spec fn half() -> Rational { Rational { top: 1, bottom: 2 } }
+
+spec fn mean(a: Fraction, b: Fraction) -> Rational { a.value().plus(b.value()).times(half()) }
+
+spec fn Group.tally(self) -> Tally {
+  Tally {
+    part_before: @before?.part else 0,
+    whole_before: @before?.whole else 0,
+    part_after: @after?.part else 0,
+    whole_after: @after?.whole else 0,
+  }
+}
+
+spec fn Standing.pull(self) -> Rational { @weight.value().times(@lead.value()) }
+
+spec fn pull_of(part: Int, whole: Int, everyone: Int, baseline: Fraction) -> Rational {
+  level = baseline.value()
+  Rational { top: 100 * part * level.bottom - whole * level.top, bottom: everyone * level.bottom }
+}
+
+spec fn Overall.contribution(self, counts: Tally) -> Rational {
+  pull_of(counts.part_after, counts.whole_after, @whole_after, @baseline)
+    .minus(pull_of(counts.part_before, counts.whole_before, @whole_before, @baseline))
+}
+
+proof fn pooling_is_tallying(groups: [Group]) {
+  spec all = tally(groups)
+
+  claim groups.filter_map(group => group.before).sum(share => share.part) == all.part_before
+  claim groups.filter_map(group => group.before).sum(share => share.whole) == all.whole_before
+  claim groups.filter_map(group => group.after).sum(share => share.part) == all.part_after
+  claim groups.filter_map(group => group.after).sum(share => share.whole) == all.whole_after
+}
+
+proof fn pull_is_linear(
+  found: Standing,
+  percent: Rational,
+  share: Share,
+  members: Int,
+  everyone: Int,
+  baseline: Fraction,
+) {
+  spec weight = Rational { top: members, bottom: everyone }
+  spec pull = pull_of(if members == 0 { 0 } else { share.part }, members, everyone, baseline)
+
+  require members == 0 or members == share.whole
+  require found.weight.value().same(weight), percent.same(share.exact_percent())
+  require found.lead.value().same(percent.minus(baseline.value()))
+
+  claim found.pull().same(pull)
+
+  lead = share.exact_percent().minus(baseline.value())
+  same_difference(
+    found.lead.value(),
+    percent,
+    baseline.value(),
+    share.exact_percent(),
+    baseline.value(),
+  )
+  same_product(found.pull(), found.weight.value(), found.lead.value(), weight, lead)
+  same_is_transitive(found.pull(), weight.times(lead), pull)
+}
+
+// A product goes from a * x to b * y. The change is each factor's shift times the other's mean.
+proof fn product_rule(a: Rational, b: Rational, x: Rational, y: Rational) {
+  spec one = a.plus(b).times(half()).times(y.minus(x))
+  spec other = x.plus(y).times(half()).times(b.minus(a))
+  spec change = b.times(y).minus(a.times(x))
+
+  require a.bottom > 0, b.bottom > 0, x.bottom > 0, y.bottom > 0
+
+  claim one.plus(other).same(change)
+
+  prove one.bottom == 2 * change.bottom and other.bottom == 2 * change.bottom
+  prove one.top + other.top == 2 * change.top
+  prove change.bottom > 0
+  halves_add(one, other, change)
+}
+
+proof fn halves_add(one: Rational, other: Rational, sum: Rational) {
+  require sum.bottom > 0, one.bottom == 2 * sum.bottom, other.bottom == 2 * sum.bottom
+  require one.top + other.top == 2 * sum.top
+  claim one.plus(other).same(sum)
+}
+
+proof fn effects_make_the_contribution(
+  overall: Overall,
+  counts: Tally,
+  before: Standing,
+  after: Standing,
+  within: Points,
+  mix: Points,
+) {
+  spec exact_within =
+    mean(before.weight, after.weight).times(after.lead.value().minus(before.lead.value()))
+  spec exact_mix =
+    mean(before.lead, after.lead).times(after.weight.value().minus(before.weight.value()))
+  spec old_pull =
+    pull_of(counts.part_before, counts.whole_before, overall.whole_before, overall.baseline)
+  spec new_pull =
+    pull_of(counts.part_after, counts.whole_after, overall.whole_after, overall.baseline)
+
+  require within.amount.value().same(exact_within), mix.amount.value().same(exact_mix)
+  require before.pull().same(old_pull), after.pull().same(new_pull)
+
+  claim total(within, mix).same(overall.contribution(counts))
+
+  both = total(within, mix)
+  same_sum(both, within.amount.value(), mix.amount.value(), exact_within, exact_mix)
+  product_rule(before.weight.value(), after.weight.value(), before.lead.value(), after.lead.value())
+  same_is_transitive(both, exact_within.plus(exact_mix), after.pull().minus(before.pull()))
+  same_difference(both, after.pull(), before.pull(), new_pull, old_pull)
+}
+
+proof fn contributions_add(
+  overall: Overall,
+  groups: [Group],
+  at: Int,
+  old_within: Points,
+  old_mix: Points,
+  driver: Driver,
+  within: Points,
+  mix: Points,
+) {
+  require 0 <= at < groups.size
+  require total(old_within, old_mix).same(overall.contribution(tally(groups[..at])))
+  require total(driver.within, driver.mix).same(overall.contribution(groups[at].tally()))
+  require within.amount.value().same(total(old_within, driver.within))
+  require mix.amount.value().same(total(old_mix, driver.mix))
+  claim total(within, mix).same(overall.contribution(tally(groups[..at + 1])))
+
+  both = total(within, mix)
+  (withins, mixes) = (total(old_within, driver.within), total(old_mix, driver.mix))
+  (earlier, latest) = (total(old_within, old_mix), total(driver.within, driver.mix))
+  done = overall.contribution(tally(groups[..at]))
+  next = overall.contribution(groups[at].tally())
+  same_sum(both, within.amount.value(), mix.amount.value(), withins, mixes)
+  same_is_transitive(both, withins.plus(mixes), earlier.plus(latest))
+  same_sum(both, earlier, latest, done, next)
+  same_is_transitive(both, done.plus(next), overall.contribution(tally(groups[..at + 1])))
+}
+
+proof fn everyone_contributes_the_movement(overall: Overall, all: Tally, both: Rational) {
+  spec before = Rational { top: 100 * all.part_before, bottom: all.whole_before }
+  spec after = Rational { top: 100 * all.part_after, bottom: all.whole_after }
+
+  require all.whole_before == overall.whole_before, all.whole_after == overall.whole_after
+  require both.same(overall.contribution(all))
+
+  claim both.same(after.minus(before))
+
+  same_is_transitive(both, overall.contribution(all), after.minus(before))
+}
