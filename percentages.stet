@@ -8,6 +8,7 @@ import ./src/change
 import ./src/fraction
 import ./src/points
 import ./src/rational
+import ./src/series
 import ./src/share
 
 // A part of a whole, such as 30 of 200.
@@ -20,6 +21,11 @@ pub type Points = points.Points
 // A relative change, such as +25%.
 pub type Change = change.Change
 pub type BaseError = change.BaseError
+
+// Levels over time, which can be rebased and spliced.
+pub type IndexSeries<Period: Ordered + Shown + Copy + Owned> = series.IndexSeries<Period>
+pub type Reading<Period: Owned> = series.Reading<Period>
+pub type SeriesError = series.SeriesError
 
 // What drove a movement in an overall share.
 pub type Breakdown = breakdown.Breakdown

@@ -1,0 +1,60 @@
+import time
+
+fn shown(series: IndexSeries<Int>) -> Text {
+  series.readings.map(reading => "{reading.period}={reading.level}").join(" ")
+}
+
+test "rebasing sets the base period to 100" {
+  sales = IndexSeries([(2020, 80), (2021, 60), (2022, 0), (2023, -20)])
+  expect shown(sales.rebased(2020)) == "2020=100 2021=75 2022=0 2023=-25"
+  expect shown(sales.rebased(2021)) == "2020=400/3 2021=100 2022=0 2023=-100/3"
+  expect sales.change(2020, 2021) == Change.from_percent(-25)
+}
+
+test "nothing is measured from a level that's zero, negative or missing" {
+  sales = IndexSeries([(2020, 80), (2022, 0), (2023, -20)])
+  expect sales.rebased(2022) fails BaseError.zero_base
+  expect sales.rebased(2023) fails BaseError.negative_base
+  expect sales.change(2022, 2020) fails BaseError.zero_base
+  expect sales.change(2023, 2020) fails BaseError.negative_base
+
+  year = each(2019, 2021, 2024)
+  expect sales.rebased(year) fails SeriesError.missing_period(period) and period == "{year}"
+  expect sales.change(2020, year) fails SeriesError.missing_period(_)
+}
+
+test "periods have to rise" {
+  expect IndexSeries([(2021, 1), (2020, 1)]) fails :out_of_order("2020")
+  expect IndexSeries([(2020, 1), (2020, 1)]) fails :out_of_order("2020")
+  expect IndexSeries<Text>([("Jan", 1), ("Feb", 1)]) fails :out_of_order("Feb")
+}
+
+test "a period may be a text or a date" {
+  expect IndexSeries<Text>([("2026-Q1", 4), ("2026-Q2", 5)]).level("2026-Q2") == Fraction(5, 1)
+
+  day = time.Date.read("2026-02-10") else panic("that's a date")
+  expect IndexSeries([(day, 7)]).rebased(day).level(day) == Fraction(100, 1)
+}
+
+type Positive = Int where it > 0
+
+// Numbers the levels from `start`.
+fn series_of(levels: [Positive], start: Int = 0) -> IndexSeries<Int> {
+  IndexSeries(List.filled_by(levels.size, i => (start + i, Int(levels[i]))))
+}
+
+test "rebasing alters no change, and forgets the old base" (levels: [Positive], a: u8, b: u8) {
+  series = series_of(levels)
+  if levels.is_empty() {
+    expect series.rebased(0) fails SeriesError.missing_period("0")
+    return
+  }
+
+  (base, other) = (Int(a) % levels.size, Int(b) % levels.size)
+  rebased = series.rebased(base)
+  expect rebased.level(base) == Fraction(100, 1)
+  expect series.rebased(other).rebased(base) == rebased
+  for to, level in levels {
+    expect rebased.change(other, to) == Change.between(levels[other], level)
+  }
+}
