@@ -4,14 +4,15 @@ import ./change { BaseError, Change, check_base }
 import ./fraction { Fraction }
 import ./rational { Rational, exact, same_product }
 
-// Each case holds the period at fault, as it prints.
-pub type SeriesError = out_of_order(Text) | missing_period(Text)
+// A case's text is the period at fault, as it prints.
+pub type SeriesError = out_of_order(Text) | missing_period(Text) | empty
 
 SeriesError is Shown {
   fn text(self) -> Text {
     match self {
       :out_of_order(period) => "{period} isn't later than the period before it"
       :missing_period(period) => "the series has no level for {period}"
+      :empty => "the series has no level for a change to start from"
     }
   }
 }
@@ -45,6 +46,13 @@ pub fn IndexSeries.add(edit self, take period: Period, level: any Amount) fails 
   @readings.push(Reading { period, level: level.to_fraction() })
 }
 
+// Adds a level that's the last one moved by `change`. It's how to build a series from growth rates.
+pub fn IndexSeries.add_change(edit self, take period: Period, change: Change)
+    fails SeriesError | BaseError {
+  last = @readings.last() else fail SeriesError.empty
+  @add(period, change.apply(last.level))
+}
+
 pub fn IndexSeries.level(self, period: Period) -> Fraction fails SeriesError {
   @readings[@position(period)].level
 }
@@ -59,6 +67,18 @@ pub fn IndexSeries.rebased(self, base: Period) -> IndexSeries<Period>
     fails SeriesError | BaseError {
   scale = Change.between(@level(base), 100).factor
   IndexSeries { readings: scaled(@readings, scale) }
+}
+
+// Joins this series to a newer one at a period that both have. From `link` on, the levels are the
+// newer one's. Before it they're this one's, scaled to meet it. Any others are left out.
+pub fn IndexSeries.spliced(self, newer: IndexSeries<Period>, link: Period) -> IndexSeries<Period>
+    fails SeriesError | BaseError {
+  (end, start) = (@position(link), newer.position(link))
+
+  // Later changes are measured from the newer level, so it's a base too.
+  check_base(newer.readings[start].level)
+  scale = Change.between(@readings[end].level, newer.readings[start].level).factor
+  IndexSeries { readings: scaled(@readings[..end], scale) + newer.readings[start..] }
 }
 
 fn IndexSeries.position(self, period: Period) -> Size fails SeriesError {

@@ -58,3 +58,53 @@ test "rebasing alters no change, and forgets the old base" (levels: [Positive], 
     expect rebased.change(other, to) == Change.between(levels[other], level)
   }
 }
+
+test "a series can be built from changes" {
+  var prices = IndexSeries([(2020, 100)])
+  prices.add_change(2021, Change.from_percent(10))
+  prices.add_change(2022, Change.from_percent(10))
+  expect prices.add_change(2022, Change.unchanged()) fails SeriesError.out_of_order("2022")
+  prices.add_change(2023, Change.from_percent(-100))
+  expect prices.add_change(2024, Change.unchanged()) fails BaseError.zero_base
+  expect shown(prices) == "2020=100 2021=110 2022=121 2023=0"
+
+  var blank = series_of([])
+  expect blank.add_change(2020, Change.unchanged()) fails SeriesError.empty
+}
+
+test "the link decides which series is used where they overlap" {
+  older = IndexSeries([(2018, 100), (2019, 120), (2020, 125), (2021, 999)])
+  newer = IndexSeries([(2019, 90), (2020, 100), (2022, 104)])
+  expect shown(older.spliced(newer, 2020)) == "2018=80 2019=96 2020=100 2022=104"
+  expect shown(older.spliced(newer, 2019)) == "2018=75 2019=90 2020=100 2022=104"
+  expect older.spliced(newer, each(2018, 2021, 2022)) fails SeriesError.missing_period(_)
+}
+
+test "a link has to be above zero in both series" {
+  (level, reason) = each((0, BaseError.zero_base), (-5, BaseError.negative_base))
+  good = IndexSeries([(1, 50), (2, 100), (3, 150)])
+  bad = IndexSeries([(1, 50), (2, level), (3, 150)])
+  expect good.spliced(bad, 2) fails BaseError(e) and e == reason
+  expect bad.spliced(good, 2) fails BaseError(e) and e == reason
+}
+
+test "a splice keeps each side's changes, with no jump" (
+  early: [Positive],
+  late: [Positive],
+  a: u8,
+  b: u8,
+) {
+  if early.is_empty() or late.is_empty() { return }
+  link = Int(a) % early.size
+  older = series_of(early)
+  newer = series_of(late, start: link - Int(b) % late.size)
+  spliced = older.spliced(newer, link)
+
+  expect spliced.readings.size == link + late.size - Int(b) % late.size
+  for period in 1..spliced.readings.size {
+    source = if period <= link { older } else { newer }
+    expect spliced.change(period - 1, period) == source.change(period - 1, period)
+  }
+
+  expect spliced.level(link) == newer.level(link)
+}
