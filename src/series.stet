@@ -2,7 +2,7 @@
 import ./amount { Amount }
 import ./change { BaseError, Change, check_base }
 import ./fraction { Fraction }
-import ./rational { Rational, exact, same_product }
+import ./rational { Rational, exact, same_is_transitive, same_product }
 
 // A case's text is the period at fault, as it prints.
 pub type SeriesError = out_of_order(Text) | missing_period(Text) | empty
@@ -65,20 +65,41 @@ pub fn IndexSeries.change(self, from: Period, to: Period) -> Change fails Series
 // Returns the same series, scaled so that the `base` period is 100.
 pub fn IndexSeries.rebased(self, base: Period) -> IndexSeries<Period>
     fails SeriesError | BaseError {
-  scale = Change.between(@level(base), 100).factor
-  IndexSeries { readings: scaled(@readings, scale) }
+  claim succeeds == @has_base(base)
+  claim if succeeds { moves_like(result.readings, @readings) }
+  claim if succeeds {
+    every reading in result.readings {
+      if reading.period == base { reading.level.value().same(exact(100)) }
+    }
+  }
+
+  IndexSeries { readings: scaled(@readings, @position(base), Fraction.from_int(100)) }
 }
 
 // Joins this series to a newer one at a period that both have. From `link` on, the levels are the
 // newer one's. Before it they're this one's, scaled to meet it. Any others are left out.
 pub fn IndexSeries.spliced(self, newer: IndexSeries<Period>, link: Period) -> IndexSeries<Period>
     fails SeriesError | BaseError {
+  claim succeeds == (@has_base(link) and newer.has_base(link))
+  claim if succeeds {
+    every end, mine in @readings {
+      every start, theirs in newer.readings {
+        if mine.period == link and theirs.period == link {
+          result.readings.size == end + newer.readings.size - start
+            and moves_like(result.readings[..end + 1], @readings[..end + 1])
+            and result.readings[end].level.value().same(theirs.level.value())
+            and identical(result.readings[end + 1..], newer.readings[start + 1..])
+        }
+      }
+    }
+  }
+
   (end, start) = (@position(link), newer.position(link))
 
   // Later changes are measured from the newer level, so it's a base too.
   check_base(newer.readings[start].level)
-  scale = Change.between(@readings[end].level, newer.readings[start].level).factor
-  IndexSeries { readings: scaled(@readings[..end], scale) + newer.readings[start..] }
+  history = scaled(@readings[..end + 1], end, newer.readings[start].level)
+  IndexSeries { readings: history + newer.readings[start + 1..] }
 }
 
 fn IndexSeries.position(self, period: Period) -> Size fails SeriesError {
@@ -92,15 +113,94 @@ fn IndexSeries.position(self, period: Period) -> Size fails SeriesError {
   at
 }
 
-fn scaled<Period: Copy + Owned>(
+// Multiplies every level by the one factor that takes the level at `anchor` to `target`.
+fn scaled<Period: Ordered + Copy + Owned>(
   readings: [Reading<Period>],
-  scale: Fraction,
-) -> List<Reading<Period>> {
-  claim result.size == readings.size
-  claim every i, reading in readings {
-    result[i].period == reading.period
-      and result[i].level.value().same(reading.level.value().times(scale.value()))
+  anchor: Size,
+  target: Fraction,
+) -> List<Reading<Period>> fails BaseError {
+  proved require anchor < readings.size
+  claim succeeds == (readings[anchor].level.value().top > 0)
+  claim if succeeds {
+    moves_like(result, readings) and result[anchor].level.value().same(target.value())
   }
 
-  readings.map(reading => Reading { period: reading.period, level: reading.level.times(scale) })
+  factor = Change.between(readings[anchor].level, target).factor
+  moved =
+    readings.map(reading => Reading { period: reading.period, level: reading.level.times(factor) })
+
+  spec base = readings[anchor].level.value()
+  proof same_product(
+    moved[anchor].level.value(),
+    base,
+    factor.value(),
+    base,
+    target.value().over(base),
+  )
+  proof same_is_transitive(
+    moved[anchor].level.value(),
+    base.times(target.value().over(base)),
+    target.value(),
+  )
+  prove every i in 0..readings.size {
+    every j in 0..readings.size {
+      in_proportion(moved[i].level, moved[j].level, readings[i].level, readings[j].level)
+    }
+  } by {
+    scaling_keeps_proportions(
+      moved[i].level,
+      moved[j].level,
+      readings[i].level,
+      readings[j].level,
+      factor,
+    )
+  }
+
+  moved
+}
+
+// The claims above are written in terms of these definitions.
+
+pub spec fn IndexSeries.has_base(self, period: Period) -> Bool {
+  @readings.any(reading => reading.period == period and reading.level.value().top > 0)
+}
+
+// Whether two lists have the same periods, and the same ratio between any two of them.
+pub spec fn moves_like<Period: Ordered + Owned>(
+  a: [Reading<Period>],
+  b: [Reading<Period>],
+) -> Bool {
+  a.size == b.size
+    and (every i in 0..a.size { a[i].period == b[i].period })
+    and every i in 0..a.size {
+      every j in 0..a.size {
+        in_proportion(a[i].level, a[j].level, b[i].level, b[j].level)
+      }
+    }
+}
+
+// Whether a is to b as x is to y.
+pub spec fn in_proportion(a: Fraction, b: Fraction, x: Fraction, y: Fraction) -> Bool {
+  opaque
+  a.value().times(y.value()).same(b.value().times(x.value()))
+}
+
+proof fn scaling_keeps_proportions(
+  a: Fraction,
+  b: Fraction,
+  x: Fraction,
+  y: Fraction,
+  factor: Fraction,
+) {
+  spec scaled_x = x.value().times(factor.value())
+  spec scaled_y = y.value().times(factor.value())
+
+  require a.value().same(scaled_x), b.value().same(scaled_y)
+
+  claim in_proportion(a, b, x, y)
+
+  (left, right) = (a.value().times(y.value()), b.value().times(x.value()))
+  same_product(left, a.value(), y.value(), scaled_x, y.value())
+  same_product(right, b.value(), x.value(), scaled_y, x.value())
+  same_is_transitive(left, scaled_x.times(y.value()), right)
 }
