@@ -2,6 +2,8 @@
 
 pub module
 
+must only panic explicitly
+
 import ./src/amount
 import ./src/breakdown
 import ./src/change

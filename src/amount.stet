@@ -1,11 +1,16 @@
 // The kinds of number that the package accepts. A float isn't one, since it may be NaN, so it goes
 // through `Fraction.from_float` first.
 import ./fraction { Fraction }
+import ./rational { exact }
 
 pub trait Amount { to_fraction(self) -> Fraction uses nothing }
 
 Int is Amount {
-  fn to_fraction(self) -> Fraction { Fraction.from_int(self) }
+  fn to_fraction(self) -> Fraction {
+    claim result.value() == exact(self)
+
+    Fraction.from_int(self)
+  }
 }
 
 every Decimal is Amount {
@@ -13,5 +18,9 @@ every Decimal is Amount {
 }
 
 Fraction is Amount {
-  fn to_fraction(self) -> Fraction { self }
+  fn to_fraction(self) -> Fraction {
+    claim result.value() == @value()
+
+    self
+  }
 }

@@ -87,8 +87,16 @@ pub fn Change.then(self, next: Change) -> Change fails BaseError {
 // Returns the changes one after another, or no change if there are none. Only the last may end at
 // or below zero.
 pub fn Change.chain(changes: [Change]) -> Change fails BaseError {
+  claim succeeds == every i in 0..changes.size - 1 { changes[i].factor.value().top > 0 }
+
   var total = Change.unchanged()
-  for change in changes { total = total.then(change) }
+  for at, change in changes {
+    invariant every i in 0..at - 1 { changes[i].factor.value().top > 0 }
+    invariant (total.factor.value().top > 0) == (at == 0 or changes[at - 1].factor.value().top > 0)
+
+    total = total.then(change)
+  }
+
   total
 }
 
