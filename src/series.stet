@@ -1,4 +1,6 @@
 // Index series, such as a price index in which 2020 is 100.
+part proofs/series
+
 import ./amount { Amount }
 import ./change { BaseError, Change, check_base }
 import ./fraction { Fraction }
@@ -129,33 +131,8 @@ fn scaled<Period: Ordered + Copy + Owned>(
   moved =
     readings.map(reading => Reading { period: reading.period, level: reading.level.times(factor) })
 
-  spec base = readings[anchor].level.value()
-  proof same_product(
-    moved[anchor].level.value(),
-    base,
-    factor.value(),
-    base,
-    target.value().over(base),
-  )
-  proof same_is_transitive(
-    moved[anchor].level.value(),
-    base.times(target.value().over(base)),
-    target.value(),
-  )
-  prove every i in 0..readings.size {
-    every j in 0..readings.size {
-      in_proportion(moved[i].level, moved[j].level, readings[i].level, readings[j].level)
-    }
-  } by {
-    scaling_keeps_proportions(
-      moved[i].level,
-      moved[j].level,
-      readings[i].level,
-      readings[j].level,
-      factor,
-    )
-  }
-
+  proof scaling_meets_the_target(readings[anchor].level, target, factor, moved[anchor].level)
+  proof scaling_keeps_movements(readings, factor, moved)
   moved
 }
 
@@ -183,24 +160,4 @@ pub spec fn moves_like<Period: Ordered + Owned>(
 pub spec fn in_proportion(a: Fraction, b: Fraction, x: Fraction, y: Fraction) -> Bool {
   opaque
   a.value().times(y.value()).same(b.value().times(x.value()))
-}
-
-proof fn scaling_keeps_proportions(
-  a: Fraction,
-  b: Fraction,
-  x: Fraction,
-  y: Fraction,
-  factor: Fraction,
-) {
-  spec scaled_x = x.value().times(factor.value())
-  spec scaled_y = y.value().times(factor.value())
-
-  require a.value().same(scaled_x), b.value().same(scaled_y)
-
-  claim in_proportion(a, b, x, y)
-
-  (left, right) = (a.value().times(y.value()), b.value().times(x.value()))
-  same_product(left, a.value(), y.value(), scaled_x, y.value())
-  same_product(right, b.value(), x.value(), scaled_y, x.value())
-  same_is_transitive(left, scaled_x.times(y.value()), right)
 }
