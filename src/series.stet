@@ -44,7 +44,10 @@ pub fn IndexSeries.new<Period: Ordered + Shown + Copy + Owned, Level: Amount>(
 
 // Adds a level for a period that's later than all the others.
 pub fn IndexSeries.add(edit self, take period: Period, level: any Amount) fails SeriesError {
-  if @readings.last() is some(last) and period <= last.period { fail :out_of_order("{period}") }
+  if @readings.last() is some(last) and not (last.period < period) {
+    fail :out_of_order("{period}")
+  }
+
   @readings.push(Reading { period, level: level.to_fraction() })
 }
 

@@ -27,6 +27,7 @@ test "periods have to rise" {
   expect IndexSeries([(2021, 1), (2020, 1)]) fails :out_of_order("2020")
   expect IndexSeries([(2020, 1), (2020, 1)]) fails :out_of_order("2020")
   expect IndexSeries<Text>([("Jan", 1), ("Feb", 1)]) fails :out_of_order("Feb")
+  expect IndexSeries([(2020.5, 1), (0.0 / 0.0, 1), (2019.5, 1)]) fails :out_of_order(_)
 }
 
 test "a period may be a text or a date" {
