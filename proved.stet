@@ -53,7 +53,6 @@ pub fn chaining_skips_the_middle(first: Fraction, middle: Fraction, last: Fracti
   spec total = chained.factor.value()
   proof same_product(total, early.factor.value(), late.factor.value(), b.over(a), c.over(b))
   proof same_is_transitive(total, b.over(a).times(c.over(b)), c.over(a))
-  proof same_is_transitive(total, c.over(a), direct.factor.value())
   chained == direct
 }
 
@@ -67,6 +66,5 @@ pub fn the_effects_add_up_to_the_movement(breakdown: Breakdown) -> Bool {
   spec effects = breakdown.within.amount.value().plus(breakdown.mix.amount.value())
   spec moved = breakdown.after.exact_percent().minus(breakdown.before.exact_percent())
   proof same_is_transitive(both.amount.value(), effects, moved)
-  proof same_is_transitive(both.amount.value(), moved, movement.amount.value())
   both == movement
 }

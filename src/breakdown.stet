@@ -134,10 +134,7 @@ fn mean_times_shift(
 fn midpoint(a: Fraction, b: Fraction) -> Fraction {
   claim result.value().same(mean(a, b))
 
-  sum = a.plus(b)
-  middle = sum.over(Fraction.from_int(2))
-  proof same_product(middle.value(), sum.value(), half(), a.value().plus(b.value()), half())
-  middle
+  a.plus(b).over(Fraction.from_int(2))
 }
 
 // The counts of some groups, added up for the claims above.

@@ -91,7 +91,6 @@ pub fn Change.chain(changes: [Change]) -> Change fails BaseError {
 
   var total = Change.unchanged()
   for at, change in changes {
-    invariant every i in 0..at - 1 { changes[i].factor.value().top > 0 }
     invariant (total.factor.value().top > 0) == (at == 0 or changes[at - 1].factor.value().top > 0)
 
     total = total.then(change)

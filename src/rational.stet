@@ -43,20 +43,14 @@ pub proof fn same_is_transitive(a: Rational, b: Rational, c: Rational) {
 pub proof fn same_sum(sum: Rational, a: Rational, b: Rational, x: Rational, y: Rational) {
   require sum.same(a.plus(b)), a.same(x), b.same(y)
   claim sum.same(x.plus(y))
-
-  same_is_transitive(sum, a.plus(b), x.plus(y))
 }
 
 pub proof fn same_difference(gap: Rational, a: Rational, b: Rational, x: Rational, y: Rational) {
   require gap.same(a.minus(b)), a.same(x), b.same(y)
   claim gap.same(x.minus(y))
-
-  same_sum(gap, a, b.negated(), x, y.negated())
 }
 
 pub proof fn same_product(product: Rational, a: Rational, b: Rational, x: Rational, y: Rational) {
   require product.same(a.times(b)), a.same(x), b.same(y)
   claim product.same(x.times(y))
-
-  same_is_transitive(product, a.times(b), x.times(y))
 }

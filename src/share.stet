@@ -91,16 +91,7 @@ pub fn Share.change_to(self, after: Share) -> Change fails BaseError {
 pub fn Share.percent(self) -> Fraction {
   claim result.value().same(@exact_percent())
 
-  (rate, hundred) = (Fraction(@part, @whole), Fraction.from_int(100))
-  percent = rate.times(hundred)
-  proof same_product(
-    percent.value(),
-    rate.value(),
-    exact(100),
-    Rational { top: @part, bottom: @whole },
-    exact(100),
-  )
-  percent
+  Fraction(@part, @whole).times(Fraction.from_int(100))
 }
 
 pub spec fn Share.exact_percent(self) -> Rational { Rational { top: 100 * @part, bottom: @whole } }

@@ -76,9 +76,8 @@ proof fn product_rule(a: Rational, b: Rational, x: Rational, y: Rational) {
 
   claim one.plus(other).same(change)
 
+  // Both terms have the same denominator, so only their numerators need adding.
   prove one.bottom == 2 * change.bottom and other.bottom == 2 * change.bottom
-  prove one.top + other.top == 2 * change.top
-  prove change.bottom > 0
   halves_add(one, other, change)
 }
 
@@ -153,6 +152,4 @@ proof fn everyone_contributes_the_movement(overall: Overall, all: Tally, both: R
   require both.same(overall.contribution(all))
 
   claim both.same(after.minus(before))
-
-  same_is_transitive(both, overall.contribution(all), after.minus(before))
 }

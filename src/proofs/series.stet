@@ -52,6 +52,8 @@ proof fn scaling_keeps_proportions(
 
   (left, right) = (a.value().times(y.value()), b.value().times(x.value()))
   same_product(left, a.value(), y.value(), scaled_x, y.value())
+
+  // The right side is the same product of x, y and the factor, in another order.
   same_product(right, b.value(), x.value(), scaled_y, x.value())
   same_is_transitive(left, scaled_x.times(y.value()), right)
 }
