@@ -15,5 +15,15 @@
 3. A relative change from a zero or negative base is refused with its reason, however I ask for it.
 4. Chained changes give exactly the change from the first amount to the last.
 5. Pooling shares gives the share that I'd get by counting everyone together.
-6. Rebasing or splicing an index never alters how much it moved between two periods.
+6. Rebasing an index never alters how much it moved between two periods, and a splice adds no jump.
 7. I can't add relative changes or shares, or use one kind of percentage in place of another.
+
+## Other rules
+- `==` on shares compares their counts, so 1 of 2 isn't 50 of 100. `compare` goes by percentage.
+- Points can't be added to a share, since the answer would have no counts.
+- A number that rounds to zero prints with no sign, as in "0.0%".
+- An index level may be zero or negative, but can't be a base or a link.
+- A group's name is only a label. Two groups with the same name stay separate.
+- `Fraction.from_float` takes the number that a float prints as, so 0.1 is exactly 1/10.
+- `Fraction.parse` returns none beyond 5,000 digits, unless it's given a larger `max_digits`.
+- `Fraction(n, d)` and `Fraction.over` need a positive divisor, and panic on any other.
