@@ -1,7 +1,7 @@
 // Laws that span several calls. Each function makes the calls, and claims that none is refused and
 // that the law holds. This file is only here for its proofs, and users can't import it.
 import ./percentages { Breakdown, Change, Fraction }
-import ./src/rational { exact, same_is_transitive, same_product, same_sum }
+import ./src/rational { exact, same_is_transitive, same_product }
 
 pub fn a_change_and_its_reverse_cancel(change: Change) -> Bool {
   require change.factor.sign() > 0

@@ -4,7 +4,7 @@ part proofs/breakdown
 
 import ./fraction { Fraction }
 import ./points { Points }
-import ./rational { Rational, exact, same_difference, same_is_transitive, same_product, same_sum }
+import ./rational { Rational, same_difference, same_is_transitive, same_product, same_sum }
 import ./share { CountError, Share }
 
 // A group's share in two periods. It's none for a period in which the group had no members.

@@ -4,7 +4,7 @@ part proofs/series
 import ./amount { Amount }
 import ./change { BaseError, Change, check_base }
 import ./fraction { Fraction }
-import ./rational { Rational, exact, same_is_transitive, same_product }
+import ./rational { exact, same_is_transitive, same_product }
 
 // A case's text is the period at fault, as it prints.
 pub type SeriesError = out_of_order(Text) | missing_period(Text) | empty

@@ -2,7 +2,7 @@
 import ./change { BaseError, Change }
 import ./fraction { Fraction }
 import ./points { Points }
-import ./rational { Rational, exact, same_difference, same_product }
+import ./rational { Rational, same_difference }
 
 // Why some counts aren't a share.
 pub type CountError = negative_count | part_exceeds_whole | empty_whole | too_many
