@@ -4,7 +4,7 @@ part proofs/series
 import ./amount { Amount }
 import ./change { BaseError, Change, check_base }
 import ./fraction { Fraction }
-import ./rational { exact, same_is_transitive, same_product }
+import ./rational { Rational, exact, same_is_transitive, same_product }
 
 // A case's text is the period at fault, as it prints.
 pub type SeriesError = out_of_order(Text) | missing_period(Text) | empty
@@ -37,6 +37,14 @@ IndexSeries is Equal
 pub fn IndexSeries.new<Period: Ordered + Shown + Copy + Owned, Level: Amount>(
   levels: [(Period, Level)],
 ) -> IndexSeries<Period> fails SeriesError {
+  claim succeeds == every i in 1..levels.size { levels[i - 1].0 < levels[i].0 }
+  claim if fails { fails :out_of_order(_) }
+  claim if succeeds {
+    result.readings.size == levels.size and every i, (period, level) in levels {
+      result.readings[i].holds(period, level.to_fraction().value())
+    }
+  }
+
   var series = IndexSeries<Period> { readings: [] }
   for (period, level) in levels { series.add(period, level) }
   series
@@ -44,6 +52,12 @@ pub fn IndexSeries.new<Period: Ordered + Shown + Copy + Owned, Level: Amount>(
 
 // Adds a level for a period that's later than all the others.
 pub fn IndexSeries.add(edit self, take period: Period, level: any Amount) fails SeriesError {
+  claim if (old self).ends_before(old period) {
+    succeeds and @extends(old self, old period, level.to_fraction().value())
+  } else {
+    fails :out_of_order(_) and identical(self, old self)
+  }
+
   if @readings.last() is some(last) and not (last.period < period) {
     fail :out_of_order("{period}")
   }
@@ -54,6 +68,22 @@ pub fn IndexSeries.add(edit self, take period: Period, level: any Amount) fails 
 // Adds a level that's the last one moved by `change`. It's how to build a series from growth rates.
 pub fn IndexSeries.add_change(edit self, take period: Period, change: Change)
     fails SeriesError | BaseError {
+  claim if (old @readings).last() is some(latest) {
+    if latest.level.value().top == 0 {
+      fails BaseError.zero_base
+    } else if latest.level.value().top < 0 {
+      fails BaseError.negative_base
+    } else if latest.period < old period {
+      succeeds and @extends(old self, old period, latest.level.value().times(change.factor.value()))
+    } else {
+      fails SeriesError.out_of_order(_)
+    }
+  } else {
+    fails SeriesError.empty
+  }
+
+  claim if fails { identical(self, old self) }
+
   last = @readings.last() else fail SeriesError.empty
   @add(period, change.apply(last.level))
 }
@@ -140,6 +170,27 @@ fn scaled<Period: Ordered + Copy + Owned>(
 }
 
 // The claims above are written in terms of these definitions.
+
+pub spec fn Reading.holds(self, period: Period, level: Rational) -> Bool {
+  @period == period and @level.value().same(level)
+}
+
+pub spec fn IndexSeries.ends_before(self, period: Period) -> Bool {
+  @readings.all(reading => reading.period < period)
+}
+
+// Whether this series is `shorter` with one more reading at its end.
+pub spec fn IndexSeries.extends(
+  self,
+  shorter: IndexSeries<Period>,
+  period: Period,
+  level: Rational,
+) -> Bool {
+  end = shorter.readings.size
+  @readings.size == end + 1
+    and identical(@readings[..end], shorter.readings[..])
+    and @readings[end].holds(period, level)
+}
 
 pub spec fn IndexSeries.has_base(self, period: Period) -> Bool {
   @readings.any(reading => reading.period == period and reading.level.value().top > 0)

@@ -73,6 +73,22 @@ test "a series can be built from changes" {
   expect blank.add_change(2020, Change.unchanged()) fails SeriesError.empty
 }
 
+test "no change is added to a last level that's zero or negative" {
+  (level, reason) = each((0, BaseError.zero_base), (-5, BaseError.negative_base))
+  var profit = IndexSeries([(2020, 100), (2021, level)])
+  change = Change.from_percent(each(-200, -100, 0, 10))
+  expect profit.add_change(2022, change) fails BaseError(e) and e == reason
+  expect shown(profit) == "2020=100 2021={level}"
+}
+
+test "a series that went below zero can grow again from a positive level" {
+  var profit = IndexSeries([(2020, 100)])
+  profit.add_change(2021, Change.from_percent(-150))
+  profit.add(2022, 20)
+  profit.add_change(2023, Change.from_percent(50))
+  expect shown(profit) == "2020=100 2021=-50 2022=20 2023=30"
+}
+
 test "the link decides which series is used where they overlap" {
   older = IndexSeries([(2018, 100), (2019, 120), (2020, 125), (2021, 999)])
   newer = IndexSeries([(2019, 90), (2020, 100), (2022, 104)])
