@@ -89,11 +89,29 @@ pub fn IndexSeries.add_change(edit self, take period: Period, change: Change)
 }
 
 pub fn IndexSeries.level(self, period: Period) -> Fraction fails SeriesError {
+  claim if @level_at(period) is some(level) {
+    succeeds and result.value() == level
+  } else {
+    fails :missing_period(_)
+  }
+
   @readings[@position(period)].level
 }
 
 // Returns the relative change from one period to another, which may be earlier.
 pub fn IndexSeries.change(self, from: Period, to: Period) -> Change fails SeriesError | BaseError {
+  claim if @level_at(from) is some(start) and @level_at(to) is some(end) {
+    if start.top == 0 {
+      fails BaseError.zero_base
+    } else if start.top < 0 {
+      fails BaseError.negative_base
+    } else {
+      succeeds and result.factor.value().same(end.over(start))
+    }
+  } else {
+    fails SeriesError.missing_period(_)
+  }
+
   Change.between(@level(from), @level(to))
 }
 
@@ -101,6 +119,8 @@ pub fn IndexSeries.change(self, from: Period, to: Period) -> Change fails Series
 pub fn IndexSeries.rebased(self, base: Period) -> IndexSeries<Period>
     fails SeriesError | BaseError {
   claim succeeds == @has_base(base)
+  claim if fails SeriesError(e) { e is :missing_period(_) and @level_at(base) is none }
+  claim if fails BaseError(reason) { @is_refused_for(base, reason) }
   claim if succeeds { moves_like(result.readings, @readings) }
   claim if succeeds {
     every reading in result.readings {
@@ -116,6 +136,14 @@ pub fn IndexSeries.rebased(self, base: Period) -> IndexSeries<Period>
 pub fn IndexSeries.spliced(self, newer: IndexSeries<Period>, link: Period) -> IndexSeries<Period>
     fails SeriesError | BaseError {
   claim succeeds == (@has_base(link) and newer.has_base(link))
+  claim if fails SeriesError(e) {
+    e is :missing_period(_) and (@level_at(link) is none or newer.level_at(link) is none)
+  }
+
+  claim if fails BaseError(reason) {
+    @is_refused_for(link, reason) or newer.is_refused_for(link, reason)
+  }
+
   claim if succeeds {
     every end, mine in @readings {
       every start, theirs in newer.readings {
@@ -190,6 +218,21 @@ pub spec fn IndexSeries.extends(
   @readings.size == end + 1
     and identical(@readings[..end], shorter.readings[..])
     and @readings[end].holds(period, level)
+}
+
+// The level for a period, found by looking at every reading.
+pub spec fn IndexSeries.level_at(self, period: Period) -> Rational? {
+  at = try @readings.find_where(reading => reading.period == period)
+  @readings[at].level.value()
+}
+
+// Whether `reason` is a true account of why nothing can be measured from `period`.
+pub spec fn IndexSeries.is_refused_for(self, period: Period, reason: BaseError) -> Bool {
+  level = @level_at(period) else return false
+  match reason {
+    :zero_base => level.top == 0
+    :negative_base => level.top < 0
+  }
 }
 
 pub spec fn IndexSeries.has_base(self, period: Period) -> Bool {

@@ -21,7 +21,12 @@ test "nothing is measured from a level that's zero, negative or missing" {
   year = each(2019, 2021, 2024)
   expect sales.rebased(year) fails SeriesError.missing_period(period) and period == "{year}"
   expect sales.change(2020, year) fails SeriesError.missing_period(_)
+  expect sales.change(year, 2020) fails SeriesError.missing_period(period) and period == "{year}"
 }
+
+expect "{SeriesError.out_of_order("Feb")}" == "Feb isn't later than the period before it"
+expect "{SeriesError.missing_period("2019")}" == "the series has no level for 2019"
+expect "{SeriesError.empty}" == "the series has no level for a change to start from"
 
 test "periods have to rise" {
   expect IndexSeries([(2021, 1), (2020, 1)]) fails :out_of_order("2020")
