@@ -119,7 +119,11 @@ pub fn Change.percent(self) -> Fraction {
 }
 
 // Returns -1, 0 or 1, as this change is below, equal to or above the other. -20% is below +5%.
-pub fn Change.compare(self, other: Change) -> Int { @factor.compare(other.factor) }
+pub fn Change.compare(self, other: Change) -> Int {
+  claim result == @factor.value().order(other.factor.value())
+
+  @factor.compare(other.factor)
+}
 
 // Writes the change with `places` decimals, as in "+12.5%".
 pub fn Change.format(self, places: Size, rounding: Round = :half_up) -> Text {

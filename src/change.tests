@@ -9,6 +9,12 @@ expect Change.from_percent(-20).compare(Change.from_percent(5)) == -1
 expect "{Change.between(3, 4)} {Change.between(4, 3)} {Change.unchanged()}" == "+33.3% -25.0% 0.0%"
 expect Change.between(3, 5).format(2, :down) == "+66.66%"
 
+test "changes compare as their percentages do" {
+  (a, b) = (each(-150, -100, -20, 0, 5), each(-150, -100, -20, 0, 5))
+  expect Change.from_percent(a).compare(Change.from_percent(b)) == (a - b).sign()
+  expect (Change.from_percent(a) == Change.from_percent(b)) == (a == b)
+}
+
 test "a change may end at or below zero" {
   expect Change.between(100, 0) == Change.from_percent(-100)
   expect Change.between(100, -50) == Change.from_percent(-150)

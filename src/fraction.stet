@@ -84,14 +84,7 @@ pub fn Fraction.sign(self) -> Int {
 
 // Returns -1, 0 or 1, as this number is less than, equal to or greater than the other.
 pub fn Fraction.compare(self, other: Fraction) -> Int {
-  claim result
-    == if @value().is_below(other.value()) {
-      -1
-    } else if @value().same(other.value()) {
-      0
-    } else {
-      1
-    }
+  claim result == @value().order(other.value())
 
   @numerator.mul(other.denominator).compare(other.numerator.mul(@denominator))
 }

@@ -21,7 +21,11 @@ pub fn Points.minus(self, other: Points) -> Points { @plus(other.negated()) }
 pub fn Points.negated(self) -> Points { Points { amount: @amount.negated() } }
 
 // Returns -1, 0 or 1, as this difference is below, equal to or above the other.
-pub fn Points.compare(self, other: Points) -> Int { @amount.compare(other.amount) }
+pub fn Points.compare(self, other: Points) -> Int {
+  claim result == @amount.value().order(other.amount.value())
+
+  @amount.compare(other.amount)
+}
 
 // Writes the difference with `places` decimals, as in "+5.0 pp".
 pub fn Points.format(self, places: Size, rounding: Round = :half_up) -> Text {

@@ -15,6 +15,11 @@ pub spec fn Rational.is_below(self, other: Rational) -> Bool {
   @top * other.bottom < other.top * @bottom
 }
 
+// Returns -1, 0 or 1, as this number is less than, equal to or greater than the other.
+pub spec fn Rational.order(self, other: Rational) -> Int {
+  if @is_below(other) { -1 } else if @same(other) { 0 } else { 1 }
+}
+
 pub spec fn Rational.negated(self) -> Rational { Rational { top: -@top, bottom: @bottom } }
 
 pub spec fn Rational.plus(self, other: Rational) -> Rational {
@@ -53,4 +58,9 @@ pub proof fn same_difference(gap: Rational, a: Rational, b: Rational, x: Rationa
 pub proof fn same_product(product: Rational, a: Rational, b: Rational, x: Rational, y: Rational) {
   require product.same(a.times(b)), a.same(x), b.same(y)
   claim product.same(x.times(y))
+}
+
+pub proof fn same_order(a: Rational, b: Rational, x: Rational, y: Rational) {
+  require a.same(x), b.same(y)
+  claim a.order(b) == x.order(y)
 }

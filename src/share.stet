@@ -2,7 +2,7 @@
 import ./change { BaseError, Change }
 import ./fraction { Fraction }
 import ./points { Points }
-import ./rational { Rational, same_difference }
+import ./rational { Rational, same_difference, same_order }
 
 // Why some counts aren't a share.
 pub type CountError = negative_count | part_exceeds_whole | empty_whole | too_many
@@ -97,7 +97,13 @@ pub fn Share.percent(self) -> Fraction {
 pub spec fn Share.exact_percent(self) -> Rational { Rational { top: 100 * @part, bottom: @whole } }
 
 // Returns -1, 0 or 1, as this share's percentage is below, equal to or above the other's.
-pub fn Share.compare(self, other: Share) -> Int { @percent().compare(other.percent()) }
+pub fn Share.compare(self, other: Share) -> Int {
+  claim result == @exact_percent().order(other.exact_percent())
+
+  (mine, theirs) = (@percent(), other.percent())
+  proof same_order(mine.value(), theirs.value(), @exact_percent(), other.exact_percent())
+  mine.compare(theirs)
+}
 
 // Writes the percentage with `places` decimals, as in "15.0%".
 pub fn Share.format(self, places: Size, rounding: Round = :half_up) -> Text {

@@ -5,6 +5,12 @@ expect Share(30, 200).complement() == Share(170, 200)
 expect Share(1, 2) != Share(50, 100) and Share(1, 2).compare(Share(50, 100)) == 0
 expect Share(1, 3).compare(Share(1, 2)) == -1
 
+test "shares compare by percentage, and are equal by their counts" {
+  (a, b) = (Share(each(0..=2), each(2, 4)), Share(each(0..=2), each(2, 4)))
+  expect a.compare(b) == (a.part * b.whole - b.part * a.whole).sign()
+  expect (a == b) == (a.part == b.part and a.whole == b.whole)
+}
+
 test "impossible counts are refused with their reason" {
   expect Share(-1, 5) fails :negative_count
   expect Share(0, -5) fails :negative_count
