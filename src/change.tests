@@ -9,6 +9,23 @@ expect Change.from_percent(-20).compare(Change.from_percent(5)) == -1
 expect "{Change.between(3, 4)} {Change.between(4, 3)} {Change.unchanged()}" == "+33.3% -25.0% 0.0%"
 expect Change.between(3, 5).format(2, :down) == "+66.66%"
 
+test "a change prints to the nearest digit, with ties away from zero" {
+  (percent, digits) = each((Usd(0.24), "0.2%"), (Usd(0.25), "0.3%"), (Usd(0.35), "0.4%"))
+  (rise, fall) = (Change.from_percent(percent), Change.from_percent(-percent))
+  expect rise.format(1) == "+{digits}" and "{rise}" == "+{digits}"
+  expect fall.format(1) == "-{digits}" and "{fall}" == "-{digits}"
+}
+
+test "a change prints with the places and rounding asked for" (
+  hundredths: Int,
+  places: u8,
+  rounding: Round,
+) {
+  percent = Fraction(hundredths, 100)
+  digits = percent.to_signed_fixed(places % 4, rounding)
+  expect Change.from_percent(percent).format(places % 4, rounding) == "{digits}%"
+}
+
 test "changes compare as their percentages do" {
   (a, b) = (each(-150, -100, -20, 0, 5), each(-150, -100, -20, 0, 5))
   expect Change.from_percent(a).compare(Change.from_percent(b)) == (a - b).sign()

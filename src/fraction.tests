@@ -60,6 +60,21 @@ expect Fraction(1999, 2).to_fixed(0) == "1000"
 expect Fraction(1, 20).to_signed_fixed(1) == "+0.1"
 expect Fraction(each(-1, 0, 1), 21).to_signed_fixed(1) == "0.0"
 
+test "text is rounded to the nearest digit by default, with ties away from zero" {
+  (hundredths, digits) = each((24, "0.2"), (25, "0.3"), (35, "0.4"))
+  (above, below) = (Fraction(hundredths, 100), Fraction(-hundredths, 100))
+  expect above.to_fixed(1) == digits and above.to_signed_fixed(1) == "+{digits}"
+  expect below.to_fixed(1) == "-{digits}" and below.to_signed_fixed(1) == "-{digits}"
+}
+
+test "the sign is that of the rounded number" {
+  (hundredths, places, rounding) = (each(-100..=100), each(0, 1), each(Round.all))
+  units = hundredths.mul_div(10.pow(places), 100, rounding) else panic("that fits in an Int")
+  plus = if units > 0 { "+" } else { "" }
+  expect Fraction(hundredths, 100).to_signed_fixed(places, rounding)
+    == "{plus}{decimal.text(units, places)}"
+}
+
 test "text is rounded as a Decimal is" (top: i32, bottom: Bottom, rounding: Round) {
   thousandths = Int(top).mul_div(1000, bottom, rounding) else panic("that fits in an Int")
   text = Fraction(top, bottom).to_fixed(3, rounding)

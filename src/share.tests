@@ -5,6 +5,20 @@ expect Share(30, 200).complement() == Share(170, 200)
 expect Share(1, 2) != Share(50, 100) and Share(1, 2).compare(Share(50, 100)) == 0
 expect Share(1, 3).compare(Share(1, 2)) == -1
 
+test "a share prints to the nearest digit, with ties away from zero" {
+  (part, text) = each((24, "0.2%"), (25, "0.3%"), (35, "0.4%"), (9_995, "100.0%"))
+  share = Share(part, 10_000)
+  expect share.format(1) == text and "{share}" == "{text} ({part} of 10000)"
+}
+
+test "a share prints with the places and rounding asked for" (
+  share: Share,
+  places: u8,
+  rounding: Round,
+) {
+  expect share.format(places % 4, rounding) == "{share.percent().to_fixed(places % 4, rounding)}%"
+}
+
 test "shares compare by percentage, and are equal by their counts" {
   (a, b) = (Share(each(0..=2), each(2, 4)), Share(each(0..=2), each(2, 4)))
   expect a.compare(b) == (a.part * b.whole - b.part * a.whole).sign()
@@ -19,6 +33,11 @@ test "impossible counts are refused with their reason" {
   expect Share(0, 0) fails :empty_whole
   expect Share.pool([]) fails :empty_whole
 }
+
+expect "{CountError.negative_count}" == "a share's counts can't be negative"
+expect "{CountError.part_exceeds_whole}" == "a share's part can't be larger than its whole"
+expect "{CountError.empty_whole}".contains("no share of nothing")
+expect "{CountError.too_many}".contains("more than 9223372036854775807")
 
 test "pooling adds the counts, and doesn't average the percentages" {
   expect "{Share.pool([Share(1, 2), Share(9, 98)])}" == "10.0% (10 of 100)"
