@@ -1,7 +1,8 @@
 // Laws that span several calls. Each function makes the calls, and claims that none is refused and
 // that the law holds. This file is only here for its proofs, and users can't import it.
 import ./percentages { Breakdown, Change, Fraction }
-import ./src/rational { exact, same_is_transitive, same_product }
+import ./src/change { combined_factor }
+import ./src/rational { exact, ratios_cancel, same_is_transitive, same_product }
 
 pub fn a_change_and_its_reverse_cancel(change: Change) -> Bool {
   require change.factor.sign() > 0
@@ -50,9 +51,42 @@ pub fn chaining_skips_the_middle(first: Fraction, middle: Fraction, last: Fracti
   direct = Change.between(first, last)
 
   spec (a, b, c) = (first.value(), middle.value(), last.value())
-  spec total = chained.factor.value()
-  proof same_product(total, early.factor.value(), late.factor.value(), b.over(a), c.over(b))
-  proof same_is_transitive(total, b.over(a).times(c.over(b)), c.over(a))
+  proof ratios_cancel(chained.factor.value(), early.factor.value(), late.factor.value(), a, b, c)
+  chained == direct
+}
+
+// The same for any number of amounts. Only the last may be zero or negative.
+pub fn a_chain_goes_from_first_to_last(amounts: [Fraction]) -> Bool {
+  require amounts.size >= 2, amounts[..amounts.size - 1].all(amount => amount.sign() > 0)
+  claim succeeds and result
+
+  var steps = List<Change>()
+  for at in 0..amounts.size - 1 {
+    invariant steps.size == at
+    invariant every i in 0..at {
+      if i < amounts.size - 2 { steps[i].factor.value().top > 0 }
+    }
+
+    invariant combined_factor(steps).same(amounts[at].value().over(amounts[0].value()))
+
+    spec earlier = combined_factor(steps)
+    steps.push(Change.between(amounts[at], amounts[at + 1]))
+    proof ratios_cancel(
+      combined_factor(steps),
+      earlier,
+      steps[at].factor.value(),
+      amounts[0].value(),
+      amounts[at].value(),
+      amounts[at + 1].value(),
+    )
+  }
+
+  chained = Change.chain(steps)
+  direct = Change.between(amounts[0], amounts[amounts.size - 1])
+
+  spec overall = amounts[amounts.size - 1].value().over(amounts[0].value())
+  proof same_is_transitive(chained.factor.value(), combined_factor(steps), overall)
+  proof same_is_transitive(chained.factor.value(), overall, direct.factor.value())
   chained == direct
 }
 

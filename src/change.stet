@@ -1,7 +1,7 @@
 // Relative changes, which multiply and never add.
 import ./amount { Amount }
 import ./fraction { Fraction }
-import ./rational { exact }
+import ./rational { Rational, exact, same_product }
 
 // Why there's no relative change from some amount.
 pub type BaseError = zero_base | negative_base
@@ -88,15 +88,39 @@ pub fn Change.then(self, next: Change) -> Change fails BaseError {
 // or below zero.
 pub fn Change.chain(changes: [Change]) -> Change fails BaseError {
   claim succeeds == every i in 0..changes.size - 1 { changes[i].factor.value().top > 0 }
+  claim if succeeds { result.factor.value().same(combined_factor(changes)) }
+
+  // The reason comes from the first change that leaves no base.
+  claim if fails reason {
+    changes.first_where(change => change.factor.value().top <= 0) is some(fall)
+      and (reason is :zero_base) == (fall.factor.value().top == 0)
+  }
 
   var total = Change.unchanged()
   for at, change in changes {
     invariant (total.factor.value().top > 0) == (at == 0 or changes[at - 1].factor.value().top > 0)
+    invariant total.factor.value().same(combined_factor(changes[..at]))
+    invariant at == 0
+      or (total.factor.value().top == 0) == (changes[at - 1].factor.value().top == 0)
 
+    spec earlier = total.factor.value()
     total = total.then(change)
+    proof same_product(
+      total.factor.value(),
+      earlier,
+      change.factor.value(),
+      combined_factor(changes[..at]),
+      change.factor.value(),
+    )
   }
 
   total
+}
+
+// The product of the changes' factors, for use in claims.
+pub spec fn combined_factor(changes: [Change]) -> Rational {
+  last = changes.last() else return exact(1)
+  combined_factor(changes[..changes.size - 1]).times(last.factor.value())
 }
 
 // Returns the change that undoes this one, so +25% gives -20%. It starts where this one ends, so

@@ -72,6 +72,15 @@ test "nothing follows a change that ends at or below zero" {
   expect Change.chain([Change.unchanged(), change]) == change
 }
 
+test "a chain is refused for the first change that leaves no base" {
+  (to_zero, below_zero) = (Change.from_percent(-100), Change.from_percent(-150))
+  expect Change.chain([to_zero, below_zero, Change.unchanged()]) fails :zero_base
+  expect Change.chain([below_zero, to_zero, Change.unchanged()]) fails :negative_base
+
+  // Two negative factors would multiply to a positive one.
+  expect Change.chain([below_zero, below_zero, Change.unchanged()]) fails :negative_base
+}
+
 type Positive = Int where it > 0
 
 test "a chain is the change from first to last" (first: Positive, middle: [Positive], last: Int) {

@@ -64,3 +64,20 @@ pub proof fn same_order(a: Rational, b: Rational, x: Rational, y: Rational) {
   require a.same(x), b.same(y)
   claim a.order(b) == x.order(y)
 }
+
+// b/a times c/b is c/a.
+pub proof fn ratios_cancel(
+  product: Rational,
+  early: Rational,
+  late: Rational,
+  a: Rational,
+  b: Rational,
+  c: Rational,
+) {
+  require a.bottom > 0, b.bottom > 0, c.bottom > 0
+  require product.same(early.times(late)), early.same(b.over(a)), late.same(c.over(b))
+  claim product.same(c.over(a))
+
+  same_product(product, early, late, b.over(a), c.over(b))
+  same_is_transitive(product, b.over(a).times(c.over(b)), c.over(a))
+}
