@@ -1,7 +1,7 @@
 // The kinds of number that the package accepts. A float isn't one, since it may be NaN, so it goes
 // through `Fraction.from_float` first.
 import ./fraction { Fraction }
-import ./rational { exact }
+import ./rational { Rational, exact }
 
 pub trait Amount { to_fraction(self) -> Fraction uses nothing }
 
@@ -14,7 +14,11 @@ Int is Amount {
 }
 
 every Decimal is Amount {
-  fn to_fraction(self) -> Fraction { Fraction(@units, 10.pow(Self.places)) }
+  fn to_fraction(self) -> Fraction {
+    claim result.value().same(Rational { top: @units, bottom: 10.power(Self.places) })
+
+    Fraction(@units, 10.pow(Self.places))
+  }
 }
 
 Fraction is Amount {

@@ -1,7 +1,7 @@
 // Relative changes, which multiply and never add.
 import ./amount { Amount }
 import ./fraction { Fraction }
-import ./rational { Rational, exact, same_product }
+import ./rational { Rational, exact, same_product, same_sum }
 
 // Why there's no relative change from some amount.
 pub type BaseError = zero_base | negative_base
@@ -28,11 +28,22 @@ pub Change is Shown {
 }
 
 // Returns 0%.
-pub fn Change.unchanged() -> Change { Change { factor: Fraction.from_int(1) } }
+pub fn Change.unchanged() -> Change {
+  claim result.factor.value() == exact(1)
+
+  Change { factor: Fraction.from_int(1) }
+}
 
 // `Change.from_percent(-20)` is a fall of 20%.
 pub fn Change.from_percent(percent: any Amount) -> Change {
-  Change { factor: percent.to_fraction().times(Fraction(1, 100)).plus(Fraction.from_int(1)) }
+  claim result.exact_percent().same(percent.to_fraction().value())
+
+  growth = percent.to_fraction().over(Fraction.from_int(100))
+  change = Change { factor: growth.plus(Fraction.from_int(1)) }
+
+  spec exact_growth = percent.to_fraction().value().over(exact(100))
+  proof same_sum(change.factor.value(), growth.value(), exact(1), exact_growth, exact(1))
+  change
 }
 
 // Returns the change that takes `before` to `after`.
@@ -139,7 +150,14 @@ pub fn Change.reversed(self) -> Change fails BaseError {
 
 // Returns the exact percentage, such as 25 for +25%.
 pub fn Change.percent(self) -> Fraction {
+  claim result.value().same(@exact_percent())
+
   @factor.minus(Fraction.from_int(1)).times(Fraction.from_int(100))
+}
+
+pub spec fn Change.exact_percent(self) -> Rational {
+  factor = @factor.value()
+  Rational { top: 100 * (factor.top - factor.bottom), bottom: factor.bottom }
 }
 
 // Returns -1, 0 or 1, as this change is below, equal to or above the other. -20% is below +5%.

@@ -14,7 +14,11 @@ pub spec fn Fraction.value(self) -> Rational {
 
 // The proofs can't rely on lowest terms, since big's `gcd` is only tested.
 Fraction is Equal {
-  fn equals(self, other: Self) -> Bool { @compare(other) == 0 }
+  fn equals(self, other: Self) -> Bool {
+    claim result == @value().same(other.value())
+
+    @compare(other) == 0
+  }
 }
 
 pub Fraction is Shown {

@@ -12,13 +12,29 @@ pub Points is Shown {
 }
 
 // `Points(5)` is a rise of five percentage points.
-pub fn Points.new(amount: any Amount) -> Points { Points { amount: amount.to_fraction() } }
+pub fn Points.new(amount: any Amount) -> Points {
+  claim result.amount.value() == amount.to_fraction().value()
 
-pub fn Points.plus(self, other: Points) -> Points { Points { amount: @amount.plus(other.amount) } }
+  Points { amount: amount.to_fraction() }
+}
 
-pub fn Points.minus(self, other: Points) -> Points { @plus(other.negated()) }
+pub fn Points.plus(self, other: Points) -> Points {
+  claim result.amount.value().same(@amount.value().plus(other.amount.value()))
 
-pub fn Points.negated(self) -> Points { Points { amount: @amount.negated() } }
+  Points { amount: @amount.plus(other.amount) }
+}
+
+pub fn Points.minus(self, other: Points) -> Points {
+  claim result.amount.value().same(@amount.value().minus(other.amount.value()))
+
+  @plus(other.negated())
+}
+
+pub fn Points.negated(self) -> Points {
+  claim result.amount.value() == @amount.value().negated()
+
+  Points { amount: @amount.negated() }
+}
 
 // Returns -1, 0 or 1, as this difference is below, equal to or above the other.
 pub fn Points.compare(self, other: Points) -> Int {

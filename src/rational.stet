@@ -60,6 +60,11 @@ pub proof fn same_product(product: Rational, a: Rational, b: Rational, x: Ration
   claim product.same(x.times(y))
 }
 
+pub proof fn same_quotient(ratio: Rational, a: Rational, b: Rational, x: Rational, y: Rational) {
+  require ratio.same(a.over(b)), a.same(x), b.same(y)
+  claim ratio.same(x.over(y))
+}
+
 pub proof fn same_order(a: Rational, b: Rational, x: Rational, y: Rational) {
   require a.same(x), b.same(y)
   claim a.order(b) == x.order(y)

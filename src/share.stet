@@ -2,7 +2,7 @@
 import ./change { BaseError, Change }
 import ./fraction { Fraction }
 import ./points { Points }
-import ./rational { Rational, same_difference, same_order }
+import ./rational { Rational, same_difference, same_order, same_quotient }
 
 // Why some counts aren't a share.
 pub type CountError = negative_count | part_exceeds_whole | empty_whole | too_many
@@ -32,6 +32,14 @@ pub Share is Shown {
 pub fn Share.new(part: Int, whole: Int) -> Share fails CountError {
   claim succeeds == (0 <= part <= whole and whole > 0)
   claim if succeeds { result.part == part and result.whole == whole }
+  claim if fails reason {
+    match reason {
+      :negative_count => part < 0 or whole < 0
+      :part_exceeds_whole => part > whole
+      :empty_whole => whole == 0
+      :too_many => false
+    }
+  }
 
   if part < 0 or whole < 0 { fail :negative_count }
   if part > whole { fail :part_exceeds_whole }
@@ -62,7 +70,11 @@ pub fn Share.pool(shares: [Share]) -> Share fails CountError {
 }
 
 // Returns the rest of the whole, so 30 of 200 gives 170 of 200.
-pub fn Share.complement(self) -> Share { Share { part: @whole - @part, whole: @whole } }
+pub fn Share.complement(self) -> Share {
+  claim result.whole == @whole and result.part + @part == @whole
+
+  Share { part: @whole - @part, whole: @whole }
+}
 
 // Returns the movement in percentage points, so from 10% to 15% is +5 pp.
 pub fn Share.points_to(self, after: Share) -> Points {
@@ -82,9 +94,22 @@ pub fn Share.points_to(self, after: Share) -> Points {
 
 // Returns the relative change in the percentage, so from 10% to 15% is +50%.
 pub fn Share.change_to(self, after: Share) -> Change fails BaseError {
-  claim if @part == 0 { fails :zero_base } else { succeeds }
+  claim if @part == 0 {
+    fails :zero_base
+  } else {
+    succeeds and result.factor.value().same(after.exact_percent().over(@exact_percent()))
+  }
 
-  Change.between(@percent(), after.percent())
+  (from, to) = (@percent(), after.percent())
+  change = Change.between(from, to)
+  proof same_quotient(
+    change.factor.value(),
+    to.value(),
+    from.value(),
+    after.exact_percent(),
+    @exact_percent(),
+  )
+  change
 }
 
 // Returns the exact percentage, from 0 to 100.
