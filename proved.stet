@@ -1,8 +1,11 @@
 // Laws that span several calls. Each function makes the calls, and claims that none is refused and
 // that the law holds. This file is only here for its proofs, and users can't import it.
-import ./percentages { Breakdown, Change, Fraction }
+part src/proofs/laws
+
+import ./percentages { Breakdown, Change, Fraction, IndexSeries, Rational }
 import ./src/change { combined_factor }
-import ./src/rational { exact, ratios_cancel, same_is_transitive, same_product }
+import ./src/rational { exact, ratios_cancel, same_is_transitive, same_product, same_quotient }
+import ./src/series { in_proportion }
 
 pub fn a_change_and_its_reverse_cancel(change: Change) -> Bool {
   require change.factor.sign() > 0
@@ -101,4 +104,98 @@ pub fn the_effects_add_up_to_the_movement(breakdown: Breakdown) -> Bool {
   spec moved = breakdown.after.exact_percent().minus(breakdown.before.exact_percent())
   proof same_is_transitive(both.amount.value(), effects, moved)
   both == movement
+}
+
+// The laws below pick each period by its position in the series' readings.
+
+pub fn rebasing_alters_no_change(
+  series: IndexSeries<Int>,
+  base: Size,
+  from: Size,
+  to: Size,
+) -> Bool {
+  require is_base(series, base), is_base(series, from), to < series.readings.size
+  claim succeeds and result
+
+  (anchor, start, end) = (series.readings[base], series.readings[from], series.readings[to])
+  rebased = series.rebased(anchor.period)
+
+  spec moved = rebased.readings
+  proof level_is_found(series, from)
+  proof level_is_found(series, to)
+  proof level_is_found(rebased, from)
+  proof level_is_found(rebased, to)
+  proof proportions_keep_changes(moved[base].level, moved[from].level, anchor.level, start.level)
+  proof proportions_keep_changes(moved[from].level, moved[to].level, start.level, end.level)
+
+  before = series.change(start.period, end.period)
+  after = rebased.change(start.period, end.period)
+
+  spec ratio = end.level.value().over(start.level.value())
+  proof same_is_transitive(
+    after.factor.value(),
+    moved[to].level.value().over(moved[from].level.value()),
+    ratio,
+  )
+  proof same_is_transitive(after.factor.value(), ratio, before.factor.value())
+  after == before
+}
+
+// Across the link, a splice moves by the older series' change up to it, and then the newer one's.
+pub fn a_splice_adds_no_jump(
+  older: IndexSeries<Int>,
+  newer: IndexSeries<Int>,
+  from: Size,
+  old_link: Size,
+  new_link: Size,
+  to: Size,
+) -> Bool {
+  require from <= old_link, new_link <= to < newer.readings.size
+  require is_base(older, from), is_base(older, old_link), is_base(newer, new_link)
+  require older.readings[old_link].period == newer.readings[new_link].period
+  claim succeeds and result
+
+  (start, link, end) = (older.readings[from], older.readings[old_link], newer.readings[to])
+  spliced = older.spliced(newer, link.period)
+
+  spec last = old_link + to - new_link
+  spec (a, b, c) =
+    (spliced.readings[from].level, spliced.readings[old_link].level, spliced.readings[last].level)
+  spec new_level = newer.readings[new_link].level.value()
+  prove spliced.readings[last].period == end.period and c.value().same(end.level.value())
+  proof level_is_found(older, from)
+  proof level_is_found(older, old_link)
+  proof level_is_found(newer, new_link)
+  proof level_is_found(newer, to)
+  proof level_is_found(spliced, from)
+  proof level_is_found(spliced, last)
+  proof proportions_keep_changes(b, a, link.level, start.level)
+  proof proportions_keep_changes(a, b, start.level, link.level)
+
+  early = older.change(start.period, link.period)
+  proof positive_ratio(early.factor.value(), link.level.value(), start.level.value())
+  late = newer.change(link.period, end.period)
+  chained = early.then(late)
+  across = spliced.change(start.period, end.period)
+
+  proof same_is_transitive(
+    early.factor.value(),
+    link.level.value().over(start.level.value()),
+    b.value().over(a.value()),
+  )
+  proof same_quotient(late.factor.value(), end.level.value(), new_level, c.value(), b.value())
+  proof ratios_cancel(
+    chained.factor.value(),
+    early.factor.value(),
+    late.factor.value(),
+    a.value(),
+    b.value(),
+    c.value(),
+  )
+  proof same_is_transitive(across.factor.value(), c.value().over(a.value()), chained.factor.value())
+  across == chained
+}
+
+fn is_base(series: IndexSeries<Int>, at: Size) -> Bool {
+  at < series.readings.size and series.readings[at].level.sign() > 0
 }
