@@ -4,7 +4,7 @@ part proofs/breakdown
 
 import ./fraction { Fraction }
 import ./points { Points }
-import ./rational { Rational, same_difference, same_is_transitive, same_product, same_sum }
+import ./rational { Rational, exact, same_difference, same_is_transitive, same_product, same_sum }
 import ./share { CountError, Share }
 
 // A group's share in two periods. It's none for a period in which the group had no members.
@@ -26,9 +26,22 @@ pub type Breakdown {
 }
   // The two effects add up exactly to the overall movement.
   claim total(@within, @mix).same(@after.exact_percent().minus(@before.exact_percent()))
+  // And each is exactly the total of the drivers' effects.
+  claim @within.amount.value().same(total_within(@drivers))
+  claim @mix.amount.value().same(total_mix(@drivers))
 
 pub spec fn total(within: Points, mix: Points) -> Rational {
   within.amount.value().plus(mix.amount.value())
+}
+
+pub spec fn total_within(drivers: [Driver]) -> Rational {
+  last = drivers.last() else return exact(0)
+  total_within(drivers[..drivers.size - 1]).plus(last.within.amount.value())
+}
+
+pub spec fn total_mix(drivers: [Driver]) -> Rational {
+  last = drivers.last() else return exact(0)
+  total_mix(drivers[..drivers.size - 1]).plus(last.mix.amount.value())
 }
 
 Breakdown is Equal
@@ -59,12 +72,15 @@ pub fn Breakdown.new(groups: [Group]) -> Breakdown fails CountError {
   var within = Points(0), mix = Points(0), drivers = List<Driver>()
   for at, group in groups {
     invariant total(within, mix).same(overall.contribution(tally(groups[..at])))
+    invariant within.amount.value().same(total_within(drivers))
+    invariant mix.amount.value().same(total_mix(drivers))
 
     driver = overall.driver(group)
     spec (old_within, old_mix) = (within, mix)
     within = within.plus(driver.within)
     mix = mix.plus(driver.mix)
     proof contributions_add(overall, groups, at, old_within, old_mix, driver, within, mix)
+    proof totals_grow(drivers, driver, old_within, old_mix, within, mix)
     drivers.push(driver)
   }
 

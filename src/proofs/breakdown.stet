@@ -153,3 +153,29 @@ proof fn everyone_contributes_the_movement(overall: Overall, all: Tally, both: R
 
   claim both.same(after.minus(before))
 }
+
+proof fn totals_grow(
+  drivers: [Driver],
+  driver: Driver,
+  old_within: Points,
+  old_mix: Points,
+  within: Points,
+  mix: Points,
+) {
+  require old_within.amount.value().same(total_within(drivers))
+  require old_mix.amount.value().same(total_mix(drivers))
+  require within.amount.value().same(total(old_within, driver.within))
+  require mix.amount.value().same(total(old_mix, driver.mix))
+  claim within.amount.value().same(total_within(drivers + [driver]))
+  claim mix.amount.value().same(total_mix(drivers + [driver]))
+
+  (more_within, more_mix) = (driver.within.amount.value(), driver.mix.amount.value())
+  same_sum(
+    within.amount.value(),
+    old_within.amount.value(),
+    more_within,
+    total_within(drivers),
+    more_within,
+  )
+  same_sum(mix.amount.value(), old_mix.amount.value(), more_mix, total_mix(drivers), more_mix)
+}
