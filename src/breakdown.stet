@@ -4,7 +4,9 @@ part proofs/breakdown
 
 import ./fraction { Fraction }
 import ./points { Points }
-import ./rational { Rational, exact, same_difference, same_is_transitive, same_product, same_sum }
+import ./rational {
+  Rational, exact, same_difference, same_is_transitive, same_mean, same_product, same_sum,
+}
 import ./share { CountError, Share }
 
 // A group's share in two periods. It's none for a period in which the group had no members.
@@ -60,20 +62,24 @@ pub fn Breakdown.new(groups: [Group]) -> Breakdown fails CountError {
     result.after.part == all.part_after and result.after.whole == all.whole_after
   }
 
+  claim if succeeds {
+    result.drivers.size == groups.size and every i, group in groups {
+      result.drivers[i].describes(group, result.before, result.after)
+    }
+  }
+
   proof pooling_is_tallying(groups)
   before = Share.pool(groups.filter_map(group => group.before))
   after = Share.pool(groups.filter_map(group => group.after))
-  overall = Overall {
-    whole_before: before.whole,
-    whole_after: after.whole,
-    baseline: midpoint(before.percent(), after.percent()),
-  }
+  overall = Overall(before, after)
 
   var within = Points(0), mix = Points(0), drivers = List<Driver>()
   for at, group in groups {
     invariant total(within, mix).same(overall.contribution(tally(groups[..at])))
     invariant within.amount.value().same(total_within(drivers))
     invariant mix.amount.value().same(total_mix(drivers))
+    invariant drivers.size == at
+    invariant every i in 0..at { drivers[i].describes(groups[i], before, after) }
 
     driver = overall.driver(group)
     spec (old_within, old_mix) = (within, mix)
@@ -94,11 +100,25 @@ pub fn Breakdown.movement(self) -> Points { @before.points_to(@after) }
 // What each group is measured against. Taking `baseline` from a group's percentage leaves the total
 // mix effect as it is, since the shifts in weight add up to zero. Without it, even the worst group
 // would get credit for growing.
-type Overall { whole_before: Int, whole_after: Int, baseline: Fraction }
-  claim @whole_before > 0 and @whole_after > 0
+type Overall { before: Share, after: Share, baseline: Fraction }
+  claim @baseline.value().same(@before.exact_percent().mean(@after.exact_percent()))
+
+fn Overall.new(before: Share, after: Share) -> Overall {
+  (from, to) = (before.percent(), after.percent())
+  baseline = midpoint(from, to)
+  proof same_mean(
+    baseline.value(),
+    from.value(),
+    to.value(),
+    before.exact_percent(),
+    after.exact_percent(),
+  )
+  Overall { before, after, baseline }
+}
 
 fn Overall.driver(self, group: Group) -> Driver {
   claim total(result.within, result.mix).same(@contribution(group.tally()))
+  claim result.describes(group, @before, @after)
 
   // A group that's in only one period has no movement of its own, so all of its effect is mix.
   first = group.before
@@ -106,12 +126,13 @@ fn Overall.driver(self, group: Group) -> Driver {
     else return Driver { name: group.name, within: Points(0), mix: Points(0) }
   last = group.after else first
 
-  before = standing(first, group.before?.whole else 0, @whole_before, @baseline)
-  after = standing(last, group.after?.whole else 0, @whole_after, @baseline)
+  before = standing(first, group.before?.whole else 0, @before.whole, @baseline)
+  after = standing(last, group.after?.whole else 0, @after.whole, @baseline)
   within = Points(mean_times_shift(before.weight, after.weight, before.lead, after.lead))
   mix = Points(mean_times_shift(before.lead, after.lead, before.weight, after.weight))
 
   proof effects_make_the_contribution(self, group.tally(), before, after, within, mix)
+  proof effects_follow_the_formulas(self, group, first, last, before, after, within, mix)
   Driver { name: group.name, within, mix }
 }
 
@@ -122,10 +143,18 @@ fn standing(share: Share, members: Int, everyone: Int, baseline: Fraction) -> St
   proved require everyone > 0 and (members == 0 or members == share.whole)
   claim result.pull()
     .same(pull_of(if members == 0 { 0 } else { share.part }, members, everyone, baseline))
+  claim result.stands_for(share, members, everyone, baseline)
 
   percent = share.percent()
   found = Standing { weight: Fraction(members, everyone), lead: percent.minus(baseline) }
   proof pull_is_linear(found, percent.value(), share, members, everyone, baseline)
+  proof same_difference(
+    found.lead.value(),
+    percent.value(),
+    baseline.value(),
+    share.exact_percent(),
+    baseline.value(),
+  )
   found
 }
 
@@ -151,6 +180,19 @@ fn midpoint(a: Fraction, b: Fraction) -> Fraction {
   claim result.value().same(mean(a, b))
 
   a.plus(b).over(Fraction.from_int(2))
+}
+
+// README.md's formulas for a group's two effects, given the overall shares.
+pub spec fn Driver.describes(self, group: Group, before: Share, after: Share) -> Bool {
+  old_weight = Rational { top: group.before?.whole else 0, bottom: before.whole }
+  new_weight = Rational { top: group.after?.whole else 0, bottom: after.whole }
+  old_percent = (group.before else group.after)?.exact_percent() else exact(0)
+  new_percent = (group.after else group.before)?.exact_percent() else exact(0)
+  overall = before.exact_percent().mean(after.exact_percent())
+
+  within = old_weight.mean(new_weight).times(new_percent.minus(old_percent))
+  mix = old_percent.mean(new_percent).minus(overall).times(new_weight.minus(old_weight))
+  @name == group.name and @within.amount.value().same(within) and @mix.amount.value().same(mix)
 }
 
 // The counts of some groups, added up for the claims above.

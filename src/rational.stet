@@ -37,6 +37,10 @@ pub spec fn Rational.over(self, base: Rational) -> Rational {
   @times(Rational { top: base.bottom, bottom: base.top })
 }
 
+pub spec fn Rational.mean(self, other: Rational) -> Rational {
+  @plus(other).times(Rational { top: 1, bottom: 2 })
+}
+
 // A Fraction cancels common factors as it goes, so its terms differ from the schoolbook ones. These
 // lemmas say that it makes no difference to what's worked out next.
 
@@ -63,6 +67,15 @@ pub proof fn same_product(product: Rational, a: Rational, b: Rational, x: Ration
 pub proof fn same_quotient(ratio: Rational, a: Rational, b: Rational, x: Rational, y: Rational) {
   require ratio.same(a.over(b)), a.same(x), b.same(y)
   claim ratio.same(x.over(y))
+}
+
+pub proof fn same_mean(mean: Rational, a: Rational, b: Rational, x: Rational, y: Rational) {
+  require mean.same(a.mean(b)), a.same(x), b.same(y)
+  claim mean.same(x.mean(y))
+
+  half = Rational { top: 1, bottom: 2 }
+  same_sum(a.plus(b), a, b, x, y)
+  same_product(mean, a.plus(b), half, x.plus(y), half)
 }
 
 pub proof fn same_order(a: Rational, b: Rational, x: Rational, y: Rational) {

@@ -3,9 +3,7 @@
 // effects of all the groups add up to the change in the pull of everyone, which is the movement.
 part of breakdown
 
-spec fn half() -> Rational { Rational { top: 1, bottom: 2 } }
-
-spec fn mean(a: Fraction, b: Fraction) -> Rational { a.value().plus(b.value()).times(half()) }
+spec fn mean(a: Fraction, b: Fraction) -> Rational { a.value().mean(b.value()) }
 
 spec fn Group.tally(self) -> Tally {
   Tally {
@@ -24,8 +22,8 @@ spec fn pull_of(part: Int, whole: Int, everyone: Int, baseline: Fraction) -> Rat
 }
 
 spec fn Overall.contribution(self, counts: Tally) -> Rational {
-  pull_of(counts.part_after, counts.whole_after, @whole_after, @baseline)
-    .minus(pull_of(counts.part_before, counts.whole_before, @whole_before, @baseline))
+  pull_of(counts.part_after, counts.whole_after, @after.whole, @baseline)
+    .minus(pull_of(counts.part_before, counts.whole_before, @before.whole, @baseline))
 }
 
 proof fn pooling_is_tallying(groups: [Group]) {
@@ -68,8 +66,8 @@ proof fn pull_is_linear(
 
 // A product goes from a * x to b * y. The change is each factor's shift times the other's mean.
 proof fn product_rule(a: Rational, b: Rational, x: Rational, y: Rational) {
-  spec one = a.plus(b).times(half()).times(y.minus(x))
-  spec other = x.plus(y).times(half()).times(b.minus(a))
+  spec one = a.mean(b).times(y.minus(x))
+  spec other = x.mean(y).times(b.minus(a))
   spec change = b.times(y).minus(a.times(x))
 
   require a.bottom > 0, b.bottom > 0, x.bottom > 0, y.bottom > 0
@@ -100,9 +98,9 @@ proof fn effects_make_the_contribution(
   spec exact_mix =
     mean(before.lead, after.lead).times(after.weight.value().minus(before.weight.value()))
   spec old_pull =
-    pull_of(counts.part_before, counts.whole_before, overall.whole_before, overall.baseline)
+    pull_of(counts.part_before, counts.whole_before, overall.before.whole, overall.baseline)
   spec new_pull =
-    pull_of(counts.part_after, counts.whole_after, overall.whole_after, overall.baseline)
+    pull_of(counts.part_after, counts.whole_after, overall.after.whole, overall.baseline)
 
   require within.amount.value().same(exact_within), mix.amount.value().same(exact_mix)
   require before.pull().same(old_pull), after.pull().same(new_pull)
@@ -141,14 +139,31 @@ proof fn contributions_add(
   same_sum(both, within.amount.value(), mix.amount.value(), withins, mixes)
   same_is_transitive(both, withins.plus(mixes), earlier.plus(latest))
   same_sum(both, earlier, latest, done, next)
+  contribution_is_linear(overall, tally(groups[..at]), groups[at].tally(), tally(groups[..at + 1]))
   same_is_transitive(both, done.plus(next), overall.contribution(tally(groups[..at + 1])))
+}
+
+proof fn contribution_is_linear(overall: Overall, a: Tally, b: Tally, sum: Tally) {
+  require sum.part_before == a.part_before + b.part_before
+  require sum.whole_before == a.whole_before + b.whole_before
+  require sum.part_after == a.part_after + b.part_after
+  require sum.whole_after == a.whole_after + b.whole_after
+  claim overall.contribution(a).plus(overall.contribution(b)).same(overall.contribution(sum))
+
+  // All three have the same denominator. Without this step, the search takes many seconds.
+  numerators_add(overall.contribution(a), overall.contribution(b), overall.contribution(sum))
+}
+
+proof fn numerators_add(a: Rational, b: Rational, sum: Rational) {
+  require sum.bottom > 0, a.bottom == sum.bottom, b.bottom == sum.bottom, a.top + b.top == sum.top
+  claim a.plus(b).same(sum)
 }
 
 proof fn everyone_contributes_the_movement(overall: Overall, all: Tally, both: Rational) {
   spec before = Rational { top: 100 * all.part_before, bottom: all.whole_before }
   spec after = Rational { top: 100 * all.part_after, bottom: all.whole_after }
 
-  require all.whole_before == overall.whole_before, all.whole_after == overall.whole_after
+  require all.whole_before == overall.before.whole, all.whole_after == overall.after.whole
   require both.same(overall.contribution(all))
 
   claim both.same(after.minus(before))
@@ -178,4 +193,88 @@ proof fn totals_grow(
     more_within,
   )
   same_sum(mix.amount.value(), old_mix.amount.value(), more_mix, total_mix(drivers), more_mix)
+}
+
+// Why each group's effects are those of the formulas. A lead is a percentage less the baseline, so
+// the baseline drops out of a shift in the lead, and stays in its mean.
+
+spec fn Standing.stands_for(
+  self,
+  share: Share,
+  members: Int,
+  everyone: Int,
+  baseline: Fraction,
+) -> Bool {
+  @weight.value().same(Rational { top: members, bottom: everyone })
+    and @lead.value().same(share.exact_percent().minus(baseline.value()))
+}
+
+proof fn effects_follow_the_formulas(
+  overall: Overall,
+  group: Group,
+  first: Share,
+  last: Share,
+  before: Standing,
+  after: Standing,
+  within: Points,
+  mix: Points,
+) {
+  spec (old_members, new_members) = (group.before?.whole else 0, group.after?.whole else 0)
+  spec mean_weight = mean(before.weight, after.weight)
+  spec mean_lead = mean(before.lead, after.lead)
+  spec weight_shift = after.weight.value().minus(before.weight.value())
+  spec lead_shift = after.lead.value().minus(before.lead.value())
+
+  require first == (group.before else group.after), last == (group.after else group.before)
+  require before.stands_for(first, old_members, overall.before.whole, overall.baseline)
+  require after.stands_for(last, new_members, overall.after.whole, overall.baseline)
+  require within.amount.value().same(mean_weight.times(lead_shift))
+  require mix.amount.value().same(mean_lead.times(weight_shift))
+
+  claim Driver { name: group.name, within, mix }.describes(group, overall.before, overall.after)
+
+  old_weight = Rational { top: old_members, bottom: overall.before.whole }
+  new_weight = Rational { top: new_members, bottom: overall.after.whole }
+  same_mean(mean_weight, before.weight.value(), after.weight.value(), old_weight, new_weight)
+  same_difference(weight_shift, after.weight.value(), before.weight.value(), new_weight, old_weight)
+
+  (from, to, baseline) = (first.exact_percent(), last.exact_percent(), overall.baseline.value())
+  middle = overall.before.exact_percent().mean(overall.after.exact_percent())
+  baseline_drops_out(before.lead.value(), after.lead.value(), from, to, baseline)
+  same_difference(mean_lead, from.mean(to), baseline, from.mean(to), middle)
+
+  same_product(
+    within.amount.value(),
+    mean_weight,
+    lead_shift,
+    old_weight.mean(new_weight),
+    to.minus(from),
+  )
+  same_product(
+    mix.amount.value(),
+    mean_lead,
+    weight_shift,
+    from.mean(to).minus(middle),
+    new_weight.minus(old_weight),
+  )
+}
+
+proof fn baseline_drops_out(
+  a: Rational,
+  b: Rational,
+  from: Rational,
+  to: Rational,
+  baseline: Rational,
+) {
+  spec (x, y) = (from.minus(baseline), to.minus(baseline))
+
+  require a.same(x), b.same(y), baseline.bottom > 0
+
+  claim b.minus(a).same(to.minus(from))
+  claim a.mean(b).same(from.mean(to).minus(baseline))
+
+  same_difference(b.minus(a), b, a, y, x)
+  same_is_transitive(b.minus(a), y.minus(x), to.minus(from))
+  same_mean(a.mean(b), a, b, x, y)
+  same_is_transitive(a.mean(b), x.mean(y), from.mean(to).minus(baseline))
 }
