@@ -2,7 +2,7 @@
 // that the law holds. This file is only here for its proofs, and users can't import it.
 part src/proofs/laws
 
-import ./percentages { Breakdown, Change, Fraction, IndexSeries, Rational }
+import ./percentages { Breakdown, Change, Fraction, Group, IndexSeries, Rational }
 import ./src/change { combined_factor }
 import ./src/rational { exact, ratios_cancel, same_is_transitive, same_product, same_quotient }
 import ./src/series { in_proportion }
@@ -104,6 +104,30 @@ pub fn the_effects_add_up_to_the_movement(breakdown: Breakdown) -> Bool {
   spec moved = breakdown.after.exact_percent().minus(breakdown.before.exact_percent())
   proof same_is_transitive(both.amount.value(), effects, moved)
   both == movement
+}
+
+// The harm that a wrong split would do: a group that improved is never reported to have dragged the
+// share down from within, nor one that worsened to have lifted it, and a steady one did neither.
+pub fn a_within_effect_goes_the_way_its_group_did(groups: [Group], at: Size) -> Bool {
+  require at < groups.size
+  claim if succeeds { result }
+
+  breakdown = Breakdown(groups)
+  effect = breakdown.drivers[at].within.amount
+  before = groups[at].before else return effect.sign() == 0
+  after = groups[at].after else return effect.sign() == 0
+
+  spec weight = Rational { top: before.whole, bottom: breakdown.before.whole }.mean(Rational {
+    top: after.whole,
+    bottom: breakdown.after.whole,
+  })
+
+  proof weighting_keeps_the_sign(
+    effect.value(),
+    weight,
+    after.exact_percent().minus(before.exact_percent()),
+  )
+  effect.sign() == after.compare(before)
 }
 
 // The laws below pick each period by its position in the series' readings.

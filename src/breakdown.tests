@@ -106,3 +106,43 @@ test "the drivers add up, and swapping the periods flips them" (rows: [(Counts, 
 
   expect forward.drivers.size == rows.size and within == forward.within and mix == forward.mix
 }
+
+test "groups with the same name stay separate" {
+  breakdown = Breakdown([
+    Group { name: "shop", before: Share(10, 100), after: Share(20, 100) },
+    Group { name: "shop", before: Share(50, 100), after: Share(44, 100) },
+  ])
+
+  expect effects(breakdown) == ["shop: +5.0 pp, 0.0 pp", "shop: -3.0 pp, 0.0 pp"]
+}
+
+test "growing earns the worst group no credit" {
+  breakdown = Breakdown([
+    Group { name: "worst", before: Share(10, 100), after: Share(30, 300) },
+    Group { name: "best", before: Share(50, 100), after: Share(50, 100) },
+  ])
+
+  expect effects(breakdown) == ["worst: 0.0 pp, -3.8 pp", "best: 0.0 pp, -6.3 pp"]
+}
+
+test "when every group grows alike, nothing is put down to the mix" (rows: [(Share, Share)]) {
+  // Each group doubles in size, and its part goes anywhere in the new whole.
+  groups = rows.map(((a, b)) => {
+    whole = 1 + a.whole % 1_000
+    Group {
+      name: "",
+      before: Share(a.part % (whole + 1), whole),
+      after: Share(b.part % (2 * whole + 1), 2 * whole),
+    }
+  })
+
+  if groups.is_empty() { return }
+  breakdown = Breakdown(groups)
+  expect breakdown.drivers.all(driver => driver.mix == Points(0))
+  expect breakdown.within == breakdown.movement()
+}
+
+test "the order of the groups alters no effect" (rows: [(Counts, Counts)]) {
+  if not has_members(rows) { return }
+  expect break_down(rows.reversed()).drivers == break_down(rows).drivers.reversed()
+}

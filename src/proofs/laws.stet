@@ -1,4 +1,4 @@
-// Lemmas for the laws about index series in proved.stet.
+// Lemmas for the laws in proved.stet.
 part of proved
 
 proof fn level_is_found(series: IndexSeries<Int>, at: Int) {
@@ -15,4 +15,9 @@ proof fn proportions_keep_changes(a: Fraction, b: Fraction, x: Fraction, y: Frac
 proof fn positive_ratio(ratio: Rational, a: Rational, b: Rational) {
   require ratio.same(a.over(b)), a.top > 0, b.bottom > 0
   claim ratio.top > 0
+}
+
+proof fn weighting_keeps_the_sign(effect: Rational, weight: Rational, shift: Rational) {
+  require effect.same(weight.times(shift)), weight.top > 0
+  claim (effect.top > 0) == (shift.top > 0) and (effect.top < 0) == (shift.top < 0)
 }
