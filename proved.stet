@@ -2,7 +2,7 @@
 // that the law holds. This file is only here for its proofs, and users can't import it.
 part src/proofs/laws
 
-import ./percentages { Breakdown, Change, Fraction, Group, IndexSeries, Rational }
+import ./percentages { Amount, Breakdown, Change, Fraction, Group, IndexSeries, Points, Rational }
 import ./src/change { combined_factor }
 import ./src/rational { exact, ratios_cancel, same_is_transitive, same_product, same_quotient }
 import ./src/series { in_proportion }
@@ -222,4 +222,30 @@ pub fn a_splice_adds_no_jump(
 
 fn is_base(series: IndexSeries<Int>, at: Size) -> Bool {
   at < series.readings.size and series.readings[at].level.sign() > 0
+}
+
+// A generic function is proved only for the types that it's called with. These calls have their
+// claims proved for every kind of amount, and for periods that are labels.
+
+type Cents = Decimal(2)
+
+pub fn use_every_kind_of_amount(n: Int, cents: Cents, fraction: Fraction) {
+  use_amount(n)
+  use_amount(cents)
+  use_amount(fraction)
+}
+
+fn use_amount<A: Amount + Copy>(amount: A) {
+  _ = Points(amount)
+  _ = Change.between(amount, amount)
+  _ = Change.from_percent(amount).apply(amount)
+
+  var series = IndexSeries([(0, amount)])
+  series.add_change(1, Change.unchanged())
+}
+
+pub fn use_labels_as_periods(label: Text, change: Change) {
+  var series = IndexSeries<Text>([("", 100)])
+  series.add_change(label, change)
+  _ = series.rebased(label).spliced(series, label).change(label, label)
 }
