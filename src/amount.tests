@@ -9,3 +9,8 @@ expect exactly(Fraction(2, 6)) == "1/3"
 expect exactly(Usd(-12.50)) == "-25/2"
 expect exactly(Price(0.99)) == "99/100"
 expect exactly(Tiny.units(1)) == "1/1000000000000000000"
+
+test "a Decimal is the number that it prints as" (usd: Usd, tiny: Tiny) {
+  expect Amount.to_fraction(usd) == Fraction.parse("{usd}")
+  expect Amount.to_fraction(tiny) == Fraction.parse("{tiny}")
+}

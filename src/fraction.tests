@@ -1,3 +1,6 @@
+import sim
+import tasks
+
 type Top = Int where -60 <= it <= 60
 type Bottom = Int where 1 <= it <= 60
 
@@ -26,6 +29,13 @@ test "arithmetic gives the schoolbook answer in lowest terms" (
 expect "{Fraction(1, 6).minus(Fraction(1, 6))}" == "0"
 expect Fraction(-6, 4).terms() == (Integer.from_int(-3), Integer.from_int(2))
 
+test "a divisor that isn't positive panics" {
+  sim.allow_panics(2)
+  divisor = each(0, -2)
+  expect tasks.isolated(() => Fraction(1, divisor)) fails
+  expect tasks.isolated(() => Fraction(1, 1).over(Fraction.from_int(divisor))) fails
+}
+
 test "numbers can outgrow an Int" {
   lowest = Fraction.from_int(Int.min_value())
   expect "{lowest.negated()}" == "9223372036854775808"
@@ -39,6 +49,9 @@ expect Fraction.parse(each("", ".", "1,5", " 1", "5%", "1/2", "inf")) is none
 expect Fraction.parse(each("1e999999999999999999999", "1e-999999999999999999999")) is none
 expect Fraction.parse(each("999", "1e2", "0.001", "1.23"), max_digits: 3) is not none
 expect Fraction.parse(each("9999", "1e3", "0.0001", "1.234"), max_digits: 3) is none
+expect Fraction.parse(each("9".repeat(5_000), "1e4999", "1e-5000")) is not none
+expect Fraction.parse(each("9".repeat(5_001), "1e5000", "1e-5001")) is none
+expect Fraction.parse("9".repeat(5_001), max_digits: 5_001) is not none
 
 expect Fraction.from_float(0.1) == Fraction(1, 10)
 expect Fraction.from_float(each(0.0 / 0.0, F64.infinity())) is none
