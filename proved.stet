@@ -89,7 +89,6 @@ pub fn a_chain_goes_from_first_to_last(amounts: [Fraction]) -> Bool {
 
   spec overall = amounts[amounts.size - 1].value().over(amounts[0].value())
   proof same_is_transitive(chained.factor.value(), combined_factor(steps), overall)
-  proof same_is_transitive(chained.factor.value(), overall, direct.factor.value())
   chained == direct
 }
 
@@ -146,9 +145,7 @@ pub fn rebasing_alters_no_change(
 
   spec moved = rebased.readings
   proof level_is_found(series, from)
-  proof level_is_found(series, to)
   proof level_is_found(rebased, from)
-  proof level_is_found(rebased, to)
   proof proportions_keep_changes(moved[base].level, moved[from].level, anchor.level, start.level)
   proof proportions_keep_changes(moved[from].level, moved[to].level, start.level, end.level)
 
@@ -161,7 +158,6 @@ pub fn rebasing_alters_no_change(
     moved[to].level.value().over(moved[from].level.value()),
     ratio,
   )
-  proof same_is_transitive(after.factor.value(), ratio, before.factor.value())
   after == before
 }
 
@@ -192,7 +188,6 @@ pub fn a_splice_adds_no_jump(
   proof level_is_found(newer, new_link)
   proof level_is_found(newer, to)
   proof level_is_found(spliced, from)
-  proof level_is_found(spliced, last)
   proof proportions_keep_changes(b, a, link.level, start.level)
   proof proportions_keep_changes(a, b, start.level, link.level)
 

@@ -72,15 +72,6 @@ pub proof fn same_quotient(ratio: Rational, a: Rational, b: Rational, x: Rationa
 pub proof fn same_mean(mean: Rational, a: Rational, b: Rational, x: Rational, y: Rational) {
   require mean.same(a.mean(b)), a.same(x), b.same(y)
   claim mean.same(x.mean(y))
-
-  half = Rational { top: 1, bottom: 2 }
-  same_sum(a.plus(b), a, b, x, y)
-  same_product(mean, a.plus(b), half, x.plus(y), half)
-}
-
-pub proof fn same_order(a: Rational, b: Rational, x: Rational, y: Rational) {
-  require a.same(x), b.same(y)
-  claim a.order(b) == x.order(y)
 }
 
 // b/a times c/b is c/a.
@@ -97,5 +88,4 @@ pub proof fn ratios_cancel(
   claim product.same(c.over(a))
 
   same_product(product, early, late, b.over(a), c.over(b))
-  same_is_transitive(product, b.over(a).times(c.over(b)), c.over(a))
 }

@@ -2,7 +2,7 @@
 import ./change { BaseError, Change }
 import ./fraction { Fraction }
 import ./points { Points }
-import ./rational { Rational, same_difference, same_order, same_quotient }
+import ./rational { Rational, same_difference, same_quotient }
 
 // Why some counts aren't a share.
 pub type CountError = negative_count | part_exceeds_whole | empty_whole | too_many
@@ -125,9 +125,7 @@ pub spec fn Share.exact_percent(self) -> Rational { Rational { top: 100 * @part,
 pub fn Share.compare(self, other: Share) -> Int {
   claim result == @exact_percent().order(other.exact_percent())
 
-  (mine, theirs) = (@percent(), other.percent())
-  proof same_order(mine.value(), theirs.value(), @exact_percent(), other.exact_percent())
-  mine.compare(theirs)
+  @percent().compare(other.percent())
 }
 
 // Writes the percentage with `places` decimals, as in "15.0%".

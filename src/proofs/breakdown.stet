@@ -134,13 +134,9 @@ proof fn contributions_add(
   both = total(within, mix)
   (withins, mixes) = (total(old_within, driver.within), total(old_mix, driver.mix))
   (earlier, latest) = (total(old_within, old_mix), total(driver.within, driver.mix))
-  done = overall.contribution(tally(groups[..at]))
-  next = overall.contribution(groups[at].tally())
   same_sum(both, within.amount.value(), mix.amount.value(), withins, mixes)
   same_is_transitive(both, withins.plus(mixes), earlier.plus(latest))
-  same_sum(both, earlier, latest, done, next)
   contribution_is_linear(overall, tally(groups[..at]), groups[at].tally(), tally(groups[..at + 1]))
-  same_is_transitive(both, done.plus(next), overall.contribution(tally(groups[..at + 1])))
 }
 
 proof fn contribution_is_linear(overall: Overall, a: Tally, b: Tally, sum: Tally) {
@@ -250,6 +246,8 @@ proof fn effects_follow_the_formulas(
     old_weight.mean(new_weight),
     to.minus(from),
   )
+
+  // The mix effect is the same kind of product, with the weight's and the lead's roles swapped.
   same_product(
     mix.amount.value(),
     mean_lead,
@@ -275,6 +273,4 @@ proof fn baseline_drops_out(
 
   same_difference(b.minus(a), b, a, y, x)
   same_is_transitive(b.minus(a), y.minus(x), to.minus(from))
-  same_mean(a.mean(b), a, b, x, y)
-  same_is_transitive(a.mean(b), x.mean(y), from.mean(to).minus(baseline))
 }
