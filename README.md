@@ -82,26 +82,56 @@ A group's weight is its proportion of all members. Each mean is over the two per
 A group that's in only one period has no within effect.
 
 ## What's proved
+Changes:
 - A change that ends above zero has a reverse. One followed by the other is exactly no change, and
   restores any positive amount.
-- Measuring, applying, reversing or following a change (`then`) is refused exactly when its base is
-  zero or negative, and with the right reason. Otherwise the answer is exact.
-- Two chained changes equal the change from the first amount to the last.
+- Measuring, applying, reversing or chaining a change is refused exactly when a base is zero or
+  negative, and with the right reason. Otherwise the answer is exact. The same goes for the change
+  between two shares, and between two periods that a series has.
+- A chain of any length equals the change from the first amount to the last.
+
+Shares and breakdowns:
+- A share is refused exactly when its counts are impossible, with a reason that's true of them. A
+  pooled share has the sums of the counts.
 - A breakdown's within and mix effects add up exactly to the movement in the pooled share.
-- A pooled share has the sums of the counts, and the points between two shares are exact.
-- Rebasing makes the base period 100, and keeps the ratio between any two periods. A splice keeps
-  those ratios up to the link, and has the newer levels from there on. Both are refused exactly when
-  that period's level is missing, zero or negative.
+- Each group gets one driver, in order and under its name, with exactly the effects in the formulas
+  above. The drivers add up to the totals, and a group's within effect goes the way that its own
+  percentage did.
 
-The proofs are checked for Fraction amounts and Int periods. They cover the calls that return. The
-greatest common divisors that keep fractions small come from a library, and are checked on every
-call, with a panic if one doesn't divide its numbers.
+Index series:
+- A series is built exactly when its periods rise, and gives back the levels that it was given.
+- `add_change` moves the last level by exactly that change, and is refused with its reason if that
+  level is zero or negative. A refused `add` or `add_change` leaves the series as it was.
+- Rebasing makes the base period 100, and alters no change between two periods. A splice keeps the
+  older ratios up to the link, and has the newer levels from there on. A change across the link is
+  the older series' change up to it, followed by the newer one's.
+- Rebasing and splicing are refused exactly when that period's level is missing, zero or negative,
+  with a reason that's true of it.
 
-The compiler rejects a program that adds shares or changes, or passes one type for another.
+Numbers:
+- Ints and Decimals convert exactly, and so do a share or a change to a percentage, and a percentage
+  to a change.
+- Arithmetic on fractions and points, the points between two shares, a share's complement and every
+  `compare` are exact.
+
+### Where the proofs stop
+- They cover the calls that return, and take the claims of Stet's `big` and std as given.
+- Each function's claims are checked for Int, Fraction and two-place Decimal amounts, and for Int
+  and Text periods, though not in every combination. The laws that span several calls (proved.stet)
+  are checked for Fraction amounts and Int periods. Other Decimals, and dates, are only tested.
+- They end at the exact number. Its text and its float are only tested.
+
+## What's checked at run time
+- The greatest common divisors that keep fractions small come from a library. They're checked on
+  every call, with a panic if one doesn't divide its numbers.
+- `Fraction(n, d)` and `Fraction.over` panic if the divisor isn't positive.
 
 ## What's only tested
-- How a movement is divided between the two effects, against a model in floats, and among the groups.
-- The result of a longer `Change.chain`, the size of `Share.change_to`, `Share.complement`, and
-  converting a change to or from a percentage.
-- Building a series, and reading its levels and changes.
-- Converting Decimals, text and floats, printing, and that fractions are in lowest terms.
+- That a program doesn't compile if it adds shares or changes, or passes one kind of percentage for
+  another. test/misuse.py tries each wrong kind in each place, and fails if `Share`, `Points` or
+  `Change` gains a method that it doesn't list. A caller can still take the plain number out of one,
+  as in `Change.from_percent(points.amount)`.
+- Printing and rounding, reading text, converting floats, and that fractions are in lowest terms.
+- The wording of each refusal, the period that it names, and which reason a refused breakdown gets.
+- That the formulas are the right split, against a model in floats.
+- That large inputs finish (test/large.stet). No test holds them to the times above.
