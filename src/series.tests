@@ -35,6 +35,12 @@ test "periods have to rise" {
   expect IndexSeries([(2020.5, 1), (0.0 / 0.0, 1), (2019.5, 1)]) fails :out_of_order(_)
 }
 
+test "a NaN is refused as the first period too, and is the one that's blamed" {
+  nan = 0.0 / 0.0
+  expect IndexSeries([(nan, 1)]) fails :out_of_order("NaN")
+  expect IndexSeries([(nan, 1), (2020.0, 2)]) fails :out_of_order("NaN")
+}
+
 test "a period may be a text or a date" {
   expect IndexSeries<Text>([("2026-Q1", 4), ("2026-Q2", 5)]).level("2026-Q2") == Fraction(5, 1)
 
