@@ -41,6 +41,27 @@ test "a NaN is refused as the first period too, and is the one that's blamed" {
   expect IndexSeries([(nan, 1), (2020.0, 2)]) fails :out_of_order("NaN")
 }
 
+// The claims are proved for Int and Text periods, which always equal themselves. Floats may not.
+type Quarter = (Int, F64)
+
+test "a series gives back every level that it accepted, and refuses no later period" (years: [u8]) {
+  parts = [0.0, -0.0, 0.25, F64.infinity(), 0.0 / 0.0]
+  var series = IndexSeries<Quarter> { readings: [] }, accepted = List<(Quarter, Int)>()
+  for level, year in years {
+    period = (Int(year) / parts.size, parts[Int(year) % parts.size])
+    is_next = not period.1.is_nan() and accepted.all(earlier => earlier.0 < period)
+    if is_next {
+      series.add(period, level)
+      accepted.push((period, level))
+    } else {
+      expect series.add(period, level) fails :out_of_order(named) and named == "{period}"
+    }
+  }
+
+  expect series.readings.size == accepted.size
+  for (period, level) in accepted { expect series.level(period) == Fraction.from_int(level) }
+}
+
 test "a period may be a text or a date" {
   expect IndexSeries<Text>([("2026-Q1", 4), ("2026-Q2", 5)]).level("2026-Q2") == Fraction(5, 1)
 
