@@ -23,6 +23,7 @@
 - Points can't be added to a share, since the answer would have no counts.
 - A number that rounds to zero prints with no sign, as in "0.0%".
 - An index level may be zero or negative, but can't be a base or a link.
+- A period with a NaN in it is refused as `out_of_order`, even as a series' first.
 - A group's name is only a label. Two groups with the same name stay separate.
 - `Fraction.from_float` takes the number that a float prints as, so 0.1 is exactly 1/10.
 - `Fraction.parse` returns none beyond 5,000 digits, unless it's given a larger `max_digits`.

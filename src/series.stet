@@ -37,7 +37,10 @@ IndexSeries is Equal
 pub fn IndexSeries.new<Period: Ordered + Shown + Copy + Owned, Level: Amount>(
   levels: [(Period, Level)],
 ) -> IndexSeries<Period> fails SeriesError {
-  claim succeeds == every i in 1..levels.size { levels[i - 1].0 < levels[i].0 }
+  claim succeeds == every i, (period, _) in levels {
+    has_place_in_time(period) and (i == 0 or levels[i - 1].0 < period)
+  }
+
   claim if fails { fails :out_of_order(_) }
   claim if succeeds {
     result.readings.size == levels.size and every i, (period, level) in levels {
@@ -52,12 +55,13 @@ pub fn IndexSeries.new<Period: Ordered + Shown + Copy + Owned, Level: Amount>(
 
 // Adds a level for a period that's later than all the others.
 pub fn IndexSeries.add(edit self, take period: Period, level: any Amount) fails SeriesError {
-  claim if (old self).ends_before(old period) {
+  claim if has_place_in_time(old period) and (old self).ends_before(old period) {
     succeeds and @extends(old self, old period, level.to_fraction().value())
   } else {
     fails :out_of_order(_) and identical(self, old self)
   }
 
+  if not has_place_in_time(period) { fail :out_of_order("{period}") }
   if @readings.last() is some(last) and not (last.period < period) {
     fail :out_of_order("{period}")
   }
@@ -73,7 +77,7 @@ pub fn IndexSeries.add_change(edit self, take period: Period, change: Change)
       fails BaseError.zero_base
     } else if latest.level.value().top < 0 {
       fails BaseError.negative_base
-    } else if latest.period < old period {
+    } else if has_place_in_time(old period) and latest.period < old period {
       succeeds and @extends(old self, old period, latest.level.value().times(change.factor.value()))
     } else {
       fails SeriesError.out_of_order(_)
@@ -175,6 +179,9 @@ fn IndexSeries.position(self, period: Period) -> Size fails SeriesError {
   if at == @readings.size or @readings[at].period != period { fail :missing_period("{period}") }
   at
 }
+
+// False only for a period with a NaN in it, which could never be looked up.
+fn has_place_in_time<Period: Equal>(period: Period) -> Bool { period == period }
 
 // Multiplies every level by the one factor that takes the level at `anchor` to `target`.
 fn scaled<Period: Ordered + Copy + Owned>(
