@@ -1,0 +1,52 @@
+// Exact numbers grow long, and a careless order of work then takes minutes where seconds would do.
+// Each job here is timed against a plain one of its size, so the machine's speed doesn't matter.
+import percentages { Change, Fraction, IndexSeries }
+import random
+
+// The jobs take up to 3 times as long as their yardsticks, and the rest is room for a busy machine.
+const most_times_slower = 10
+
+data TooSlow { job: Text, took: Duration, yardstick: Duration }
+
+fn time_of<T, E>(work: fn() -> T fails E) -> Duration fails E {
+  start = Clock.monotonic()
+  _ = work()
+  Clock.monotonic() - start
+}
+
+// A job gets three tries, since one may be held up by another program.
+fn keeps_pace<T, E>(job: Str, yardstick: Duration, work: fn() -> T fails E) fails E | TooSlow {
+  for tries in 1..=3 {
+    took = time_of(work)
+    Console.print("{job}: {took}, against {yardstick}")
+    if took <= yardstick * most_times_slower { return }
+    if tries == 3 { fail TooSlow { job, took, yardstick } }
+  }
+}
+
+// Changes of up to 2% either way, with all of a float's digits.
+fn float_changes(edit rng: random.Rng, count: Size) -> List<Change> {
+  List.filled_by(count, _ => {
+    Change.from_percent(Fraction.from_float(rng.float() * 4.0 - 2.0) else panic("that's finite"))
+  })
+}
+
+fn index_from(changes: [Change]) -> IndexSeries<Int> {
+  var series = IndexSeries([(0, 100)])
+  for day, change in changes { series.add_change(day + 1, change) }
+  series
+}
+
+// Rescaling an index should cost about as much as building it did.
+fn check_series(edit rng: random.Rng) {
+  days = 2_000
+  changes = float_changes(edit rng, days)
+  building = time_of(() => index_from(changes))
+  index = index_from(changes)
+  keeps_pace("rebasing on the last day", building, () => index.rebased(days))
+}
+
+fn main() {
+  var rng = random.new(1)
+  check_series(edit rng)
+}
