@@ -92,6 +92,18 @@ test "rebasing alters no change, and forgets the old base" (levels: [Positive], 
   }
 }
 
+test "rebasing scales every level alike, whatever its sign" (levels: [i8], a: u8) {
+  if levels.is_empty() { return }
+  base = Int(a) % levels.size
+  series = IndexSeries(List.filled_by(levels.size, i => (i, Int(levels[i]))))
+  if levels[base] <= 0 {
+    expect series.rebased(base) fails BaseError(_)
+  } else {
+    expect series.rebased(base).readings.map(reading => reading.level)
+      == levels.map(level => Fraction(100 * Int(level), levels[base]))
+  }
+}
+
 test "a series can be built from changes" {
   var prices = IndexSeries([(2020, 100)])
   prices.add_change(2021, Change.from_percent(10))

@@ -31,22 +31,39 @@ fn float_changes(edit rng: random.Rng, count: Size) -> List<Change> {
   })
 }
 
+// The same, with two decimals.
+fn rounded_changes(edit rng: random.Rng, count: Size) -> List<Change> {
+  List.filled_by(count, _ => Change.from_percent(Fraction(rng.below(401) - 200, 100)))
+}
+
 fn index_from(changes: [Change]) -> IndexSeries<Int> {
   var series = IndexSeries([(0, 100)])
   for day, change in changes { series.add_change(day + 1, change) }
   series
 }
 
-// Rescaling an index should cost about as much as building it did.
-fn check_series(edit rng: random.Rng) {
-  days = 2_000
-  changes = float_changes(edit rng, days)
+// The same index, but below zero on every day except `base`.
+fn in_debt(index: IndexSeries<Int>, base: Int) -> IndexSeries<Int> {
+  IndexSeries(index.readings.map(reading => {
+    (reading.period, if reading.period == base { reading.level } else { reading.level.negated() })
+  }))
+}
+
+// Rescaling an index should cost about as much as building it did, whichever day it's done on.
+fn check_series(kind: Str, changes: [Change]) {
   building = time_of(() => index_from(changes))
   index = index_from(changes)
-  keeps_pace("rebasing on the last day", building, () => index.rebased(days))
+  for day in [0, changes.size / 2, changes.size] {
+    (debt, newer) = (in_debt(index, day), IndexSeries([(day, 100)]))
+    job = "an index of {kind} changes on day {day}"
+    keeps_pace("splicing {job}", building, () => index.spliced(newer, day))
+    keeps_pace("rebasing {job}", building, () => index.rebased(day))
+    keeps_pace("rebasing, below zero, {job}", building, () => debt.rebased(day))
+  }
 }
 
 fn main() {
   var rng = random.new(1)
-  check_series(edit rng)
+  check_series("float", float_changes(edit rng, 2_000))
+  check_series("rounded", rounded_changes(edit rng, 4_000))
 }
