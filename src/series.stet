@@ -196,8 +196,27 @@ fn scaled<Period: Ordered + Copy + Owned>(
   }
 
   factor = Change.between(readings[anchor].level, target).factor
-  moved =
-    readings.map(reading => Reading { period: reading.period, level: reading.level.times(factor) })
+
+  // In a series that's built from changes, the levels and the factor are long numbers, and it's
+  // slow to cancel their product. The step from one level to the next is short, so this takes the
+  // same steps from the last level that it moved.
+  var moved = List<Reading<Period>>(), from = Fraction.from_int(1), to = factor
+  for at, reading in readings {
+    invariant from.value().top > 0 and is_scaled(to, from, factor)
+    invariant moved.size == at
+    invariant every i in 0..at {
+      moved[i].period == readings[i].period and is_scaled(moved[i].level, readings[i].level, factor)
+    }
+
+    step = reading.level.over(from)
+    level = to.times(step)
+    proof a_step_keeps_the_scale(level, reading.level, step, to, from, factor)
+
+    // A step has to start above zero.
+    if reading.level.sign() > 0 { (from, to) = (reading.level, level) }
+    if reading.level.sign() < 0 { (from, to) = (reading.level.negated(), level.negated()) }
+    moved.push(Reading { period: reading.period, level })
+  }
 
   proof scaling_meets_the_target(readings[anchor].level, target, factor, moved[anchor].level)
   proof scaling_keeps_movements(readings, factor, moved)

@@ -1,6 +1,30 @@
 // Why multiplying every level by one factor does what `scaled` claims.
 part of series
 
+spec fn is_scaled(moved: Fraction, level: Fraction, factor: Fraction) -> Bool {
+  moved.value().same(level.value().times(factor.value()))
+}
+
+proof fn a_step_keeps_the_scale(
+  moved: Fraction,
+  level: Fraction,
+  step: Fraction,
+  to: Fraction,
+  from: Fraction,
+  factor: Fraction,
+) {
+  spec exact_to = from.value().times(factor.value())
+  spec exact_step = level.value().over(from.value())
+
+  require is_scaled(to, from, factor), step.value().same(exact_step)
+  require moved.value().same(to.value().times(step.value()))
+
+  claim is_scaled(moved, level, factor)
+
+  same_product(moved.value(), to.value(), step.value(), exact_to, exact_step)
+  same_is_transitive(moved.value(), exact_to.times(exact_step), level.value().times(factor.value()))
+}
+
 proof fn scaling_meets_the_target(
   level: Fraction,
   target: Fraction,
@@ -9,7 +33,7 @@ proof fn scaling_meets_the_target(
 ) {
   spec exact_factor = target.value().over(level.value())
 
-  require factor.value().same(exact_factor), moved.value().same(level.value().times(factor.value()))
+  require factor.value().same(exact_factor), is_scaled(moved, level, factor)
 
   claim moved.value().same(target.value())
 
@@ -23,9 +47,7 @@ proof fn scaling_keeps_movements<Period: Ordered + Owned>(
   moved: [Reading<Period>],
 ) {
   require moved.size == readings.size
-  require every i, reading in readings {
-    moved[i].level.value().same(reading.level.value().times(factor.value()))
-  }
+  require every i, reading in readings { is_scaled(moved[i].level, reading.level, factor) }
 
   claim every i, x in readings {
     every j, y in readings {
