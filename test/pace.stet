@@ -1,6 +1,6 @@
 // Exact numbers grow long, and a careless order of work then takes minutes where seconds would do.
 // Each job here is timed against a plain one of its size, so the machine's speed doesn't matter.
-import percentages { Change, Fraction, IndexSeries }
+import percentages { Breakdown, Change, Fraction, Group, IndexSeries, Share }
 import random
 
 // The jobs take up to 3 times as long as their yardsticks, and the rest is room for a busy machine.
@@ -62,8 +62,31 @@ fn check_series(kind: Str, changes: [Change]) {
   }
 }
 
+fn random_share(edit rng: random.Rng, smallest: Int, largest: Int) -> Share {
+  whole = smallest + rng.below(largest - smallest + 1)
+  Share(rng.below(whole + 1), whole)
+}
+
+fn random_groups(edit rng: random.Rng, smallest: Int, largest: Int) -> List<Group> {
+  List.filled_by(25_000, _ => Group {
+    name: "",
+    before: random_share(edit rng, smallest, largest),
+    after: random_share(edit rng, smallest, largest),
+  })
+}
+
+// Groups of one size have short totals. Unequal ones have long totals, but shouldn't cost much
+// more.
+fn check_breakdown(edit rng: random.Rng) {
+  equal = random_groups(edit rng, 1_000_000, 1_000_000)
+  yardstick = time_of(() => Breakdown(equal))
+  groups = random_groups(edit rng, 1, 1_000_000)
+  keeps_pace("a breakdown of unequal groups", yardstick, () => Breakdown(groups))
+}
+
 fn main() {
   var rng = random.new(1)
   check_series("float", float_changes(edit rng, 2_000))
   check_series("rounded", rounded_changes(edit rng, 4_000))
+  check_breakdown(edit rng)
 }
