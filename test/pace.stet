@@ -80,13 +80,25 @@ fn random_groups(edit rng: random.Rng, smallest: Int, largest: Int) -> List<Grou
 fn check_breakdown(edit rng: random.Rng) {
   equal = random_groups(edit rng, 1_000_000, 1_000_000)
   yardstick = time_of(() => Breakdown(equal))
-  groups = random_groups(edit rng, 1, 1_000_000)
-  keeps_pace("a breakdown of unequal groups", yardstick, () => Breakdown(groups))
+  for largest in [1_000, 100_000, 1_000_000] {
+    groups = random_groups(edit rng, 1, largest)
+    keeps_pace("a breakdown of groups of up to {largest}", yardstick, () => Breakdown(groups))
+  }
+}
+
+// Two long changes have to be multiplied in the end, and the rest of a chain should add little.
+fn check_chain(kind: Str, changes: [Change]) {
+  half = changes.size / 2
+  (early, late) = (Change.chain(changes[..half]), Change.chain(changes[half..]))
+  joining = time_of(() => early.then(late))
+  keeps_pace("a chain of {kind} changes", joining, () => Change.chain(changes))
 }
 
 fn main() {
   var rng = random.new(1)
   check_series("float", float_changes(edit rng, 2_000))
   check_series("rounded", rounded_changes(edit rng, 4_000))
+  check_chain("rounded", rounded_changes(edit rng, 30_000))
+  check_chain("float", float_changes(edit rng, 5_000))
   check_breakdown(edit rng)
 }
