@@ -73,25 +73,36 @@ pub fn Breakdown.new(groups: [Group]) -> Breakdown fails CountError {
   after = Share.pool(groups.filter_map(group => group.after))
   overall = Overall(before, after)
 
-  var within = Points(0), mix = Points(0), drivers = List<Driver>()
+  var drivers = List<Driver>()
   for at, group in groups {
-    invariant total(within, mix).same(overall.contribution(tally(groups[..at])))
-    invariant within.amount.value().same(total_within(drivers))
-    invariant mix.amount.value().same(total_mix(drivers))
+    invariant all_effects(drivers).same(overall.contribution(tally(groups[..at])))
     invariant drivers.size == at
     invariant every i in 0..at { drivers[i].describes(groups[i], before, after) }
 
     driver = overall.driver(group)
-    spec (old_within, old_mix) = (within, mix)
-    within = within.plus(driver.within)
-    mix = mix.plus(driver.mix)
-    proof contributions_add(overall, groups, at, old_within, old_mix, driver, within, mix)
-    proof totals_grow(drivers, driver, old_within, old_mix, within, mix)
+    proof contributions_add(overall, groups, at, drivers, driver)
     drivers.push(driver)
   }
 
-  proof everyone_contributes_the_movement(overall, all, total(within, mix))
+  (within, mix) = add_up(drivers)
+  proof everyone_contributes_the_movement(overall, all, drivers, within, mix)
   Breakdown { before, after, within, mix, drivers }
+}
+
+// Returns the total within and mix effects. It adds by halves, since a running total grows long,
+// and would be gone through again for every group.
+fn add_up(drivers: [Driver]) -> (Points, Points) {
+  claim are_totals(result, drivers)
+  decreases drivers.size
+
+  if drivers.is_empty() { return (Points(0), Points(0)) }
+  if drivers.size == 1 { return (drivers[0].within, drivers[0].mix) }
+
+  half = drivers.size / 2
+  (early, late) = (add_up(drivers[..half]), add_up(drivers[half..]))
+  both = (early.0.plus(late.0), early.1.plus(late.1))
+  proof halves_make_the_totals(drivers, half, early, late, both)
+  both
 }
 
 // Returns how far the overall share moved.

@@ -107,31 +107,45 @@ pub fn Change.chain(changes: [Change]) -> Change fails BaseError {
       and (reason is :zero_base) == (fall.factor.value().top == 0)
   }
 
-  var total = Change.unchanged()
-  for at, change in changes {
-    invariant (total.factor.value().top > 0) == (at == 0 or changes[at - 1].factor.value().top > 0)
-    invariant total.factor.value().same(combined_factor(changes[..at]))
-    invariant at == 0
-      or (total.factor.value().top == 0) == (changes[at - 1].factor.value().top == 0)
+  for at in 0..changes.size - 1 { check_base(changes[at].factor) }
+  Change { factor: product(changes) }
+}
 
-    spec earlier = total.factor.value()
-    total = total.then(change)
-    proof same_product(
-      total.factor.value(),
-      earlier,
-      change.factor.value(),
-      combined_factor(changes[..at]),
-      change.factor.value(),
-    )
-  }
+// Multiplies by halves, since a running product would be gone through again for every change.
+fn product(changes: [Change]) -> Fraction {
+  claim result.value().same(combined_factor(changes))
+  decreases changes.size
 
-  total
+  if changes.is_empty() { return Fraction.from_int(1) }
+  if changes.size == 1 { return changes[0].factor }
+
+  half = changes.size / 2
+  (early, late) = (product(changes[..half]), product(changes[half..]))
+  both = early.times(late)
+
+  proof factors_split(changes, half)
+  proof same_product(
+    both.value(),
+    early.value(),
+    late.value(),
+    combined_factor(changes[..half]),
+    combined_factor(changes[half..]),
+  )
+  both
 }
 
 // The product of the changes' factors, for use in claims.
 pub spec fn combined_factor(changes: [Change]) -> Rational {
   last = changes.last() else return exact(1)
   combined_factor(changes[..changes.size - 1]).times(last.factor.value())
+}
+
+proof fn factors_split(changes: [Change], at: Int) {
+  require 0 <= at <= changes.size
+  claim combined_factor(changes)
+    == combined_factor(changes[..at]).times(combined_factor(changes[at..]))
+
+  if at < changes.size { factors_split(changes[..changes.size - 1], at) }
 }
 
 // Returns the change that undoes this one, so +25% gives -20%. It starts where this one ends, so

@@ -3,7 +3,7 @@
 import percentages { Breakdown, Change, Fraction, Group, IndexSeries, Share }
 import random
 
-// The jobs take up to 3 times as long as their yardsticks, and the rest is room for a busy machine.
+// The jobs take up to 5 times as long as their yardsticks, and the rest is room for a busy machine.
 const most_times_slower = 10
 
 data TooSlow { job: Text, took: Duration, yardstick: Duration }

@@ -114,29 +114,30 @@ proof fn effects_make_the_contribution(
   same_difference(both, after.pull(), before.pull(), new_pull, old_pull)
 }
 
+spec fn all_effects(drivers: [Driver]) -> Rational {
+  total_within(drivers).plus(total_mix(drivers))
+}
+
 proof fn contributions_add(
   overall: Overall,
   groups: [Group],
   at: Int,
-  old_within: Points,
-  old_mix: Points,
+  drivers: [Driver],
   driver: Driver,
-  within: Points,
-  mix: Points,
 ) {
   require 0 <= at < groups.size
-  require total(old_within, old_mix).same(overall.contribution(tally(groups[..at])))
+  require all_effects(drivers).same(overall.contribution(tally(groups[..at])))
   require total(driver.within, driver.mix).same(overall.contribution(groups[at].tally()))
-  require within.amount.value().same(total(old_within, driver.within))
-  require mix.amount.value().same(total(old_mix, driver.mix))
-  claim total(within, mix).same(overall.contribution(tally(groups[..at + 1])))
+  claim all_effects(drivers + [driver]).same(overall.contribution(tally(groups[..at + 1])))
 
-  both = total(within, mix)
-  (withins, mixes) = (total(old_within, driver.within), total(old_mix, driver.mix))
-  (earlier, latest) = (total(old_within, old_mix), total(driver.within, driver.mix))
-  same_sum(both, within.amount.value(), mix.amount.value(), withins, mixes)
-  same_is_transitive(both, withins.plus(mixes), earlier.plus(latest))
+  both = all_effects(drivers + [driver])
+  (earlier, latest) = (all_effects(drivers), total(driver.within, driver.mix))
+  (so_far, mine) =
+    (overall.contribution(tally(groups[..at])), overall.contribution(groups[at].tally()))
+  prove both == earlier.plus(latest)
+  same_sum(both, earlier, latest, so_far, mine)
   contribution_is_linear(overall, tally(groups[..at]), groups[at].tally(), tally(groups[..at + 1]))
+  same_is_transitive(both, so_far.plus(mine), overall.contribution(tally(groups[..at + 1])))
 }
 
 proof fn contribution_is_linear(overall: Overall, a: Tally, b: Tally, sum: Tally) {
@@ -155,40 +156,78 @@ proof fn numerators_add(a: Rational, b: Rational, sum: Rational) {
   claim a.plus(b).same(sum)
 }
 
-proof fn everyone_contributes_the_movement(overall: Overall, all: Tally, both: Rational) {
+proof fn everyone_contributes_the_movement(
+  overall: Overall,
+  all: Tally,
+  drivers: [Driver],
+  within: Points,
+  mix: Points,
+) {
   spec before = Rational { top: 100 * all.part_before, bottom: all.whole_before }
   spec after = Rational { top: 100 * all.part_after, bottom: all.whole_after }
 
   require all.whole_before == overall.before.whole, all.whole_after == overall.after.whole
-  require both.same(overall.contribution(all))
+  require all_effects(drivers).same(overall.contribution(all)), are_totals((within, mix), drivers)
 
-  claim both.same(after.minus(before))
+  claim total(within, mix).same(after.minus(before))
+
+  both = total(within, mix)
+  same_sum(
+    both,
+    within.amount.value(),
+    mix.amount.value(),
+    total_within(drivers),
+    total_mix(drivers),
+  )
+  same_is_transitive(both, all_effects(drivers), overall.contribution(all))
+  prove overall.contribution(all).same(after.minus(before))
+  same_is_transitive(both, overall.contribution(all), after.minus(before))
 }
 
-proof fn totals_grow(
-  drivers: [Driver],
-  driver: Driver,
-  old_within: Points,
-  old_mix: Points,
-  within: Points,
-  mix: Points,
-) {
-  require old_within.amount.value().same(total_within(drivers))
-  require old_mix.amount.value().same(total_mix(drivers))
-  require within.amount.value().same(total(old_within, driver.within))
-  require mix.amount.value().same(total(old_mix, driver.mix))
-  claim within.amount.value().same(total_within(drivers + [driver]))
-  claim mix.amount.value().same(total_mix(drivers + [driver]))
+// Why adding by halves gives the same totals as adding in order.
 
-  (more_within, more_mix) = (driver.within.amount.value(), driver.mix.amount.value())
+spec fn are_totals(totals: (Points, Points), drivers: [Driver]) -> Bool {
+  totals.0.amount.value().same(total_within(drivers))
+    and totals.1.amount.value().same(total_mix(drivers))
+}
+
+proof fn totals_split(drivers: [Driver], at: Int) {
+  require 0 <= at <= drivers.size
+  claim total_within(drivers) == total_within(drivers[..at]).plus(total_within(drivers[at..]))
+  claim total_mix(drivers) == total_mix(drivers[..at]).plus(total_mix(drivers[at..]))
+
+  if at < drivers.size { totals_split(drivers[..drivers.size - 1], at) }
+}
+
+proof fn halves_make_the_totals(
+  drivers: [Driver],
+  half: Int,
+  early: (Points, Points),
+  late: (Points, Points),
+  both: (Points, Points),
+) {
+  require 0 <= half <= drivers.size
+  require are_totals(early, drivers[..half]), are_totals(late, drivers[half..])
+  require both.0.amount.value().same(total(early.0, late.0))
+  require both.1.amount.value().same(total(early.1, late.1))
+  claim are_totals(both, drivers)
+
+  (first, rest) = (drivers[..half], drivers[half..])
+  totals_split(drivers, half)
   same_sum(
-    within.amount.value(),
-    old_within.amount.value(),
-    more_within,
-    total_within(drivers),
-    more_within,
+    both.0.amount.value(),
+    early.0.amount.value(),
+    late.0.amount.value(),
+    total_within(first),
+    total_within(rest),
   )
-  same_sum(mix.amount.value(), old_mix.amount.value(), more_mix, total_mix(drivers), more_mix)
+  same_sum(
+    both.1.amount.value(),
+    early.1.amount.value(),
+    late.1.amount.value(),
+    total_mix(first),
+    total_mix(rest),
+  )
 }
 
 // Why each group's effects are those of the formulas. A lead is a percentage less the baseline, so
