@@ -93,7 +93,9 @@ Changes:
 Shares and breakdowns:
 - A share is refused exactly when its counts are impossible, with a reason that's true of them. A
   pooled share has the sums of the counts.
-- A breakdown's within and mix effects add up exactly to the movement in the pooled share.
+- A breakdown is refused exactly when a period has no members, or too many to count, with a reason
+  that's true of it. Otherwise its within and mix effects add up exactly to the movement in the
+  pooled share.
 - Each group gets one driver, in order and under its name, with exactly the effects in the formulas
   above. The drivers add up to the totals, and a group's within effect goes the way that its own
   percentage did.
@@ -132,6 +134,6 @@ Numbers:
   `Change` gains a method that it doesn't list. A caller can still take the plain number out of one,
   as in `Change.from_percent(points.amount)`.
 - Printing and rounding, reading text, converting floats, and that fractions are in lowest terms.
-- The wording of each refusal, the period that it names, and which reason a refused breakdown gets.
+- The wording of each refusal, and the period that it names.
 - That the formulas are the right split, against a model in floats.
 - That large inputs finish (test/large.stet). No test holds them to the times above.

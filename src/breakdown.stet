@@ -54,6 +54,14 @@ pub fn Breakdown.new(groups: [Group]) -> Breakdown fails CountError {
 
   claim succeeds
     == (0 < all.whole_before <= Int.max_value() and 0 < all.whole_after <= Int.max_value())
+  claim if fails reason {
+    match reason {
+      :empty_whole => all.whole_before == 0 or all.whole_after == 0
+      :too_many => max(all.whole_before, all.whole_after) > Int.max_value()
+      :negative_count | :part_exceeds_whole => false
+    }
+  }
+
   claim if succeeds {
     result.before.part == all.part_before and result.before.whole == all.whole_before
   }
