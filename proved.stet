@@ -184,7 +184,6 @@ pub fn a_splice_adds_no_jump(
   spec new_level = newer.readings[new_link].level.value()
   prove spliced.readings[last].period == end.period and c.value().same(end.level.value())
   proof level_is_found(older, from)
-  proof level_is_found(older, old_link)
   proof level_is_found(newer, new_link)
   proof level_is_found(newer, to)
   proof level_is_found(spliced, from)

@@ -137,7 +137,6 @@ proof fn contributions_add(
   prove both == earlier.plus(latest)
   same_sum(both, earlier, latest, so_far, mine)
   contribution_is_linear(overall, tally(groups[..at]), groups[at].tally(), tally(groups[..at + 1]))
-  same_is_transitive(both, so_far.plus(mine), overall.contribution(tally(groups[..at + 1])))
 }
 
 proof fn contribution_is_linear(overall: Overall, a: Tally, b: Tally, sum: Tally) {
@@ -181,7 +180,6 @@ proof fn everyone_contributes_the_movement(
   )
   same_is_transitive(both, all_effects(drivers), overall.contribution(all))
   prove overall.contribution(all).same(after.minus(before))
-  same_is_transitive(both, overall.contribution(all), after.minus(before))
 }
 
 // Why adding by halves gives the same totals as adding in order.
