@@ -60,6 +60,7 @@ demo/main.stet is a longer program that uses it.
 - A period is anything that sorts by time, such as a year or a date, and they're given oldest first.
   For labels like "2026-Q1", write `IndexSeries<Text>(…)`.
 - A splice uses the newer series from the link on, and before it the older one, scaled to meet it.
+  Their other readings are left out, so call it on the older series.
 - There's no share of nothing, so give a `Group` `none` for a period in which it had no members.
 
 A refusal is a failure that you can match on or print:
@@ -70,8 +71,11 @@ A refusal is a failure that you can match on or print:
 | `CountError` | `negative_count`, `part_exceeds_whole`, `empty_whole`, and `too_many` if a pooled count outgrows an Int |
 | `SeriesError` | `out_of_order(period)`, `missing_period(period)`, `empty` |
 
-Exact numbers grow with their input. Still, a breakdown of 10,000 groups of up to a million members
-takes about a second, and a chain of 10,000 changes takes less.
+Exact numbers grow with their input. Still, a breakdown of 100,000 groups of up to a million members
+takes a few seconds, and so does a chain of 100,000 two-decimal changes. A series that's built by
+`add_change` is the costliest, since each level has the digits of all the changes before it. With
+10,000 two-decimal changes it needs about 130 MB, and under a second to build or rebase. With all of
+a float's digits it needs five times as much of both, and twice the changes need four times as much.
 
 ## How a movement is split
 A group's weight is its proportion of all members. Each mean is over the two periods.
@@ -136,4 +140,6 @@ Numbers:
 - Printing and rounding, reading text, converting floats, and that fractions are in lowest terms.
 - The wording of each refusal, and the period that it names.
 - That the formulas are the right split, against a model in floats.
-- That large inputs finish (test/large.stet). No test holds them to the times above.
+- That a period with a NaN in it is refused.
+- That large inputs finish (test/large.stet), and that rebasing, splicing, chains and breakdowns keep
+  pace with plainer jobs of their size (test/pace.stet). No test holds them to the figures above.

@@ -55,6 +55,7 @@ pub fn Fraction.parse(text: Str, max_digits: Size = big.max_decimal_digits) -> F
 }
 
 // Returns the number that the float prints as, so 0.1 is 1/10, or none for NaN or an infinity.
+// An F32 gains digits as it's widened to an F64, so use `Fraction.parse("{x}")` for one.
 pub fn Fraction.from_float(x: F64) -> Fraction? { Fraction.parse("{x}") }
 
 // Returns the nearest float, or none if the number is too large for one.
