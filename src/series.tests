@@ -169,3 +169,11 @@ test "a splice keeps each side's changes, with no jump" (
 
   expect spliced.level(link) == newer.level(link)
 }
+
+test "two editions that are given the wrong way round are refused" {
+  older = IndexSeries([(2023, 100), (2024, 125)])
+  newer = IndexSeries([(2024, 100), (2025, 104)])
+  expect shown(older.spliced(newer, 2024)) == "2023=80 2024=100 2025=104"
+  expect newer.spliced(older, 2024) fails SeriesError(reason)
+    and "{reason}" == "the newer series stops before 2025, where the older one ends"
+}
