@@ -161,6 +161,9 @@ pub fn IndexSeries.spliced(self, newer: IndexSeries<Period>, link: Period) -> In
     }
   }
 
+  // The latest readings are never lost, whichever series has them.
+  claim if succeeds { result.reaches_end_of(self) and result.reaches_end_of(newer) }
+
   (end, start) = (@position(link), newer.position(link))
 
   // Later changes are measured from the newer level, so it's a base too.
@@ -231,6 +234,11 @@ pub spec fn Reading.holds(self, period: Period, level: Rational) -> Bool {
 
 pub spec fn IndexSeries.ends_before(self, period: Period) -> Bool {
   @readings.all(reading => reading.period < period)
+}
+
+// Whether `other` has no period that's later than all of this series' periods.
+pub spec fn IndexSeries.reaches_end_of(self, other: IndexSeries<Period>) -> Bool {
+  other.readings.all(reading => not @ends_before(reading.period))
 }
 
 // Whether this series is `shorter` with one more reading at its end.

@@ -177,3 +177,48 @@ test "two editions that are given the wrong way round are refused" {
   expect newer.spliced(older, 2024) fails SeriesError(reason)
     and "{reason}" == "the newer series stops before 2025, where the older one ends"
 }
+
+// Every series in which each of the periods 1 to 3 is left out, negative, zero or positive.
+fn small_series() -> List<IndexSeries<Int>> {
+  var all: List<IndexSeries<Int>> = [series_of([])]
+  for period in 1..=3 {
+    for shorter in copy all {
+      for level in [-5, 0, 10 * period] {
+        var longer = shorter
+        longer.add(period, level)
+        all.push(longer)
+      }
+    }
+  }
+
+  all
+}
+
+// What a splice's refusal should say, or none if it's allowed. The link's faults come first.
+fn splice_refusal(older: IndexSeries<Int>, newer: IndexSeries<Int>, link: Int) -> Text? {
+  at_link = (newer.readings + older.readings).filter(reading => reading.period == link)
+  if at_link.size < 2 { return "{SeriesError.missing_period("{link}")}" }
+  for reading in at_link {
+    if reading.level.sign() == 0 { return "{BaseError.zero_base}" }
+    if reading.level.sign() < 0 { return "{BaseError.negative_base}" }
+  }
+
+  lost = older.readings.filter(mine => newer.readings.all(theirs => theirs.period < mine.period))
+  latest = try lost.max_by(reading => reading.period)
+  "the newer series stops before {latest.period}, where the older one ends"
+}
+
+test "a splice reaches the latest period of either series, or is refused with its reason" {
+  all = small_series()
+  link = each(1..=3)
+  for older in all {
+    for newer in all {
+      if splice_refusal(older, newer, link) is some(expected) {
+        expect older.spliced(newer, link) fails reason and "{reason}" == expected
+      } else {
+        latest = (older.readings + newer.readings).map(reading => reading.period).max()
+        expect older.spliced(newer, link).readings.last()?.period == latest
+      }
+    }
+  }
+}
