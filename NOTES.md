@@ -8,9 +8,6 @@
   or negative base, so both are refused.
 - **What is "a breakdown of what drove a total"?** We read it as the split of an overall share that
   the spec goes on to describe, with each group's part in it. Sums of money aren't broken down.
-- **Should a splice that looks backward be refused?** We allow it, since a revised edition may end
-  before the one that it replaces. But `newer.spliced(older, 2024)`, with the two swapped by mistake,
-  can return just the 2024 reading, with no warning.
 - **May rounding hide that something is left?** We round plainly, so 99,999 of 100,000 prints as
   "100.0%", and a fall from 100,000 to 1 or to -1 as "-100.0%". The alternative is ">99.9%".
 - **May a caller take the plain number out of a percentage?** We say yes, since charts need it. So
@@ -28,12 +25,15 @@
 5. Pooling shares gives the share that I'd get by counting everyone together.
 6. Rebasing an index never alters how much it moved between two periods, and a splice adds no jump.
 7. I can't add relative changes or shares, or use one kind of percentage in place of another.
+8. A spliced series always reaches the latest period that either of its two series has.
+9. A refused splice gets a reason that's true of it.
 
 ## Other rules
 - `==` on shares compares their counts, so 1 of 2 isn't 50 of 100. `compare` goes by percentage.
 - Points can't be added to a share, since the answer would have no counts.
 - A number that rounds to zero prints with no sign, as in "0.0%".
 - An index level may be zero or negative, but can't be a base or a link.
+- A splice whose link is missing, zero or negative gets that reason, even if it also ends too soon.
 - A period with a NaN in it is refused as `out_of_order`, even as a series' first.
 - A group's name is only a label. Two groups with the same name stay separate.
 - `Fraction.from_float` takes the number that an F64 prints as, so 0.1 is exactly 1/10. An F32 is

@@ -61,6 +61,15 @@ demo/main.stet is a longer program that uses it.
   For labels like "2026-Q1", write `IndexSeries<Text>(…)`.
 - A splice uses the newer series from the link on, and before it the older one, scaled to meet it.
   Their other readings are left out, so call it on the older series.
+- A splice is refused as `ends_too_soon`, with the older series' last period, if the newer one ends
+  before that. This catches two editions that were swapped, but a swap goes unnoticed when both end
+  at the same period. If you do want an edition that ends sooner, first leave the later readings out
+  of the older one:
+
+  ```stet
+  kept = older.readings.filter(reading => reading.period <= 2024)  // newer ends in 2024
+  prices = IndexSeries(kept.map(reading => (reading.period, reading.level))).spliced(newer, 2023)
+  ```
 - There's no share of nothing, so give a `Group` `none` for a period in which it had no members.
 
 A refusal is a failure that you can match on or print:
@@ -69,7 +78,7 @@ A refusal is a failure that you can match on or print:
 |-|-|
 | `BaseError` | `zero_base`, `negative_base` |
 | `CountError` | `negative_count`, `part_exceeds_whole`, `empty_whole`, and `too_many` if a pooled count outgrows an Int |
-| `SeriesError` | `out_of_order(period)`, `missing_period(period)`, `empty` |
+| `SeriesError` | `out_of_order(period)`, `missing_period(period)`, `empty`, `ends_too_soon(period)` |
 
 Exact numbers grow with their input. Still, a breakdown of 100,000 groups of up to a million members
 takes a few seconds, and so does a chain of 100,000 two-decimal changes. A series that's built by
@@ -111,8 +120,10 @@ Index series:
 - Rebasing makes the base period 100, and alters no change between two periods. A splice keeps the
   older ratios up to the link, and has the newer levels from there on. A change across the link is
   the older series' change up to it, followed by the newer one's.
-- Rebasing and splicing are refused exactly when that period's level is missing, zero or negative,
-  with a reason that's true of it.
+- A spliced series reaches the latest period that either of its two series has.
+- Rebasing is refused exactly when the base's level is missing, zero or negative. A splice is refused
+  exactly when the link's level is, in either series, or else when the newer series ends before the
+  older one. Each gets a reason that's true of it.
 
 Numbers:
 - Ints and Decimals convert exactly, and so do a share or a change to a percentage, and a percentage

@@ -173,6 +173,7 @@ pub fn a_splice_adds_no_jump(
   require from <= old_link, new_link <= to < newer.readings.size
   require is_base(older, from), is_base(older, old_link), is_base(newer, new_link)
   require older.readings[old_link].period == newer.readings[new_link].period
+  proved require newer.reaches_end_of(older)
   claim succeeds and result
 
   (start, link, end) = (older.readings[from], older.readings[old_link], newer.readings[to])

@@ -7,7 +7,7 @@ import ./fraction { Fraction }
 import ./rational { Rational, exact, same_is_transitive, same_product }
 
 // A case's text is the period at fault, as it prints.
-pub type SeriesError = out_of_order(Text) | missing_period(Text) | empty
+pub type SeriesError = out_of_order(Text) | missing_period(Text) | empty | ends_too_soon(Text)
 
 SeriesError is Shown {
   fn text(self) -> Text {
@@ -15,6 +15,7 @@ SeriesError is Shown {
       :out_of_order(period) => "{period} isn't later than the period before it"
       :missing_period(period) => "the series has no level for {period}"
       :empty => "the series has no level for a change to start from"
+      :ends_too_soon(period) => "the newer series stops before {period}, where the older one ends"
     }
   }
 }
@@ -137,11 +138,18 @@ pub fn IndexSeries.rebased(self, base: Period) -> IndexSeries<Period>
 
 // Joins this series to a newer one at a period that both have. From `link` on, the levels are the
 // newer one's. Before it they're this one's, scaled to meet it. Any others are left out.
+// It's refused if the newer one ends sooner, since the latest readings would be lost.
 pub fn IndexSeries.spliced(self, newer: IndexSeries<Period>, link: Period) -> IndexSeries<Period>
     fails SeriesError | BaseError {
-  claim succeeds == (@has_base(link) and newer.has_base(link))
-  claim if fails SeriesError(e) {
-    e is :missing_period(_) and (@level_at(link) is none or newer.level_at(link) is none)
+  spec can_link = @has_base(link) and newer.has_base(link)
+
+  claim succeeds == (can_link and newer.reaches_end_of(self))
+  claim if fails SeriesError(reason) {
+    match reason {
+      :missing_period(_) => @level_at(link) is none or newer.level_at(link) is none
+      :ends_too_soon(_) => can_link and not newer.reaches_end_of(self)
+      :out_of_order(_) | :empty => false
+    }
   }
 
   claim if fails BaseError(reason) {
@@ -169,7 +177,16 @@ pub fn IndexSeries.spliced(self, newer: IndexSeries<Period>, link: Period) -> In
   // Later changes are measured from the newer level, so it's a base too.
   check_base(newer.readings[start].level)
   history = scaled(@readings[..end + 1], end, newer.readings[start].level)
+
+  // This comes last, since `scaled` may refuse the link, and that reason takes priority.
+  if newer.last_period() < @last_period() { fail SeriesError.ends_too_soon("{@last_period()}") }
   IndexSeries { readings: history + newer.readings[start + 1..] }
+}
+
+fn IndexSeries.last_period(self) -> Period {
+  proved require not @readings.is_empty()
+
+  @readings[@readings.size - 1].period
 }
 
 fn IndexSeries.position(self, period: Period) -> Size fails SeriesError {

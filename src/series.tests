@@ -28,6 +28,9 @@ expect "{SeriesError.out_of_order("Feb")}" == "Feb isn't later than the period b
 expect "{SeriesError.missing_period("2019")}" == "the series has no level for 2019"
 expect "{SeriesError.empty}" == "the series has no level for a change to start from"
 
+expect "{SeriesError.ends_too_soon("2025")}"
+  == "the newer series stops before 2025, where the older one ends"
+
 test "periods have to rise" {
   expect IndexSeries([(2021, 1), (2020, 1)]) fails :out_of_order("2020")
   expect IndexSeries([(2020, 1), (2020, 1)]) fails :out_of_order("2020")
@@ -159,9 +162,16 @@ test "a splice keeps each side's changes, with no jump" (
   link = Int(a) % early.size
   older = series_of(early)
   newer = series_of(late, start: link - Int(b) % late.size)
-  spliced = older.spliced(newer, link)
 
-  expect spliced.readings.size == link + late.size - Int(b) % late.size
+  // An edition that ends sooner can be used once the older one's later readings are left out.
+  size = link + late.size - Int(b) % late.size
+  if size < early.size {
+    expect older.spliced(newer, link) fails SeriesError.ends_too_soon(period)
+      and period == "{early.size - 1}"
+  }
+
+  spliced = series_of(early.first_items(size)).spliced(newer, link)
+  expect spliced.readings.size == size
   for period in 1..spliced.readings.size {
     source = if period <= link { older } else { newer }
     expect spliced.change(period - 1, period) == source.change(period - 1, period)
@@ -174,8 +184,35 @@ test "two editions that are given the wrong way round are refused" {
   older = IndexSeries([(2023, 100), (2024, 125)])
   newer = IndexSeries([(2024, 100), (2025, 104)])
   expect shown(older.spliced(newer, 2024)) == "2023=80 2024=100 2025=104"
-  expect newer.spliced(older, 2024) fails SeriesError(reason)
-    and "{reason}" == "the newer series stops before 2025, where the older one ends"
+  expect newer.spliced(older, 2024) fails SeriesError.ends_too_soon("2025")
+}
+
+test "a swap is refused where the editions overlap for longer too" {
+  older = IndexSeries([(2020, 100), (2021, 110), (2022, 125), (2023, 130)])
+  newer = IndexSeries([(2022, 100), (2023, 105), (2024, 110), (2025, 121)])
+  expect shown(older.spliced(newer, 2022)) == "2020=80 2021=88 2022=100 2023=105 2024=110 2025=121"
+  expect newer.spliced(older, 2022) fails SeriesError.ends_too_soon("2025")
+}
+
+test "an edition that starts later but ends sooner is refused, until the two end together" {
+  levels = [(2022, 100), (2023, 125), (2024, 130), (2025, 140)]
+  newer = IndexSeries([(2023, 100), (2024, 105)])
+  expect IndexSeries(levels).spliced(newer, 2023) fails SeriesError.ends_too_soon("2025")
+  expect shown(IndexSeries(levels[..3]).spliced(newer, 2023)) == "2022=80 2023=100 2024=105"
+}
+
+test "the newer edition may start earlier" {
+  older = IndexSeries([(2023, 100), (2024, 125)])
+  newer = IndexSeries([(2021, 70), (2022, 75), (2023, 81), (2024, 100), (2025, 104)])
+  expect shown(older.spliced(newer, 2024)) == "2023=80 2024=100 2025=104"
+}
+
+test "a bad link is the reason that's given, even if the newer series ends too soon" {
+  late = IndexSeries([(2024, 100), (2025, 104)])
+  early = IndexSeries([(2023, 100), (2024, 125)])
+  expect late.spliced(early, 2025) fails SeriesError.missing_period("2025")
+  expect late.spliced(IndexSeries([(2023, 100), (2024, 0)]), 2024) fails BaseError.zero_base
+  expect IndexSeries([(2024, -5), (2025, 104)]).spliced(early, 2024) fails BaseError.negative_base
 }
 
 // Every series in which each of the periods 1 to 3 is left out, negative, zero or positive.
@@ -205,7 +242,7 @@ fn splice_refusal(older: IndexSeries<Int>, newer: IndexSeries<Int>, link: Int) -
 
   lost = older.readings.filter(mine => newer.readings.all(theirs => theirs.period < mine.period))
   latest = try lost.max_by(reading => reading.period)
-  "the newer series stops before {latest.period}, where the older one ends"
+  "{SeriesError.ends_too_soon("{latest.period}")}"
 }
 
 test "a splice reaches the latest period of either series, or is refused with its reason" {

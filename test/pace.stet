@@ -54,7 +54,8 @@ fn check_series(kind: Str, changes: [Change]) {
   building = time_of(() => index_from(changes))
   index = index_from(changes)
   for day in [0, changes.size / 2, changes.size] {
-    (debt, newer) = (in_debt(index, day), IndexSeries([(day, 100)]))
+    debt = in_debt(index, day)
+    newer = IndexSeries([(day, 100), (changes.size + 1, 104)])
     job = "an index of {kind} changes on day {day}"
     keeps_pace("splicing {job}", building, () => index.spliced(newer, day))
     keeps_pace("rebasing {job}", building, () => index.rebased(day))
