@@ -1,21 +1,7 @@
 # Notes
 
 ## Open questions about the spec
-- **How is a movement split?** The spec names no method. We use Kitagawa's, which averages the two
-  periods. It leaves no third "interaction" term, and swapping the periods only flips the signs.
-- **May a change end at zero or below?** We say yes, since a profit of 100 that becomes a loss of 50
-  has changed by -150%. Reversing that change, or chaining another after it, would start from a zero
-  or negative base, so both are refused.
-- **What is "a breakdown of what drove a total"?** We read it as the split of an overall share that
-  the spec goes on to describe, with each group's part in it. Sums of money aren't broken down.
-- **May rounding hide that something is left?** We round plainly, so 99,999 of 100,000 prints as
-  "100.0%", and a fall from 100,000 to 1 or to -1 as "-100.0%". The alternative is ">99.9%".
-- **May a caller take the plain number out of a percentage?** We say yes, since charts need it. So
-  `Change.from_percent(points.amount)` compiles, and gets round rule 7.
-- **Should `Fraction(n, 0)` be a refusal?** It's a panic, as dividing Ints by zero is. A dashboard
-  that works out its own ratios has to test the divisor first.
-- **Should a long series stay exact?** We say yes, so one that's built from changes needs memory that
-  grows with the square of its length (README.md has figures). The alternative is to round its levels.
+None.
 
 ## Rules that must always hold
 1. A change followed by its reverse is exactly no change.
@@ -39,4 +25,3 @@
 - `Fraction.from_float` takes the number that an F64 prints as, so 0.1 is exactly 1/10. An F32 is
   widened first, so its 0.1 is 0.10000000149011612. `Fraction.parse("{x}")` avoids that.
 - `Fraction.parse` returns none beyond 5,000 digits, unless it's given a larger `max_digits`.
-- `Fraction(n, d)` and `Fraction.over` need a positive divisor, and panic on any other.

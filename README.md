@@ -57,6 +57,12 @@ demo/main.stet is a longer program that uses it.
 - Shares, points and changes have `compare(other)` and `format(places, rounding)`. They print with
   one decimal, and ties round away from zero. Each is rounded by itself, so printed effects may not
   add up in the last digit, though the exact ones do.
+- Rounding is plain, so 99,999 of 100,000 prints as "100.0%". For a figure such as uptime, round
+  down: `Share(99_999, 100_000).format(1, :down)` is "99.9%".
+- You may take the plain number out of a percentage, as a chart needs to. It then has no kind, so
+  `Change.from_percent(points.amount)` compiles.
+- A change may end at or below zero, as when a profit of 100 becomes a loss of 50. Nothing may then
+  follow it or reverse it.
 - A period is anything that sorts by time, such as a year or a date, and they're given oldest first.
   For labels like "2026-Q1", write `IndexSeries<Text>(…)`.
 - A splice uses the newer series from the link on, and before it the older one, scaled to meet it.
@@ -82,17 +88,21 @@ A refusal is a failure that you can match on or print:
 
 Exact numbers grow with their input. Still, a breakdown of 100,000 groups of up to a million members
 takes a few seconds, and so does a chain of 100,000 two-decimal changes. A series that's built by
-`add_change` is the costliest, since each level has the digits of all the changes before it. With
-10,000 two-decimal changes it needs about 130 MB, and under a second to build or rebase. With all of
-a float's digits it needs five times as much of both, and twice the changes need four times as much.
+`add_change` is the costliest, since it stays exact however long it is, and each level has the digits
+of all the changes before it. With 10,000 two-decimal changes it needs about 130 MB, and under a
+second to build or rebase. With all of a float's digits it needs five times as much of both, and
+twice the changes need four times as much.
 
 ## How a movement is split
+A breakdown is of an overall share, and not of a sum of money. It uses Kitagawa's method, which
+leaves no third "interaction" term.
+
 A group's weight is its proportion of all members. Each mean is over the two periods.
 
     within = mean weight × change in its percentage
     mix    = change in its weight × (its mean percentage − the mean overall percentage)
 
-A group that's in only one period has no within effect.
+A group that's in only one period counts as mix, and has no within effect.
 
 ## What's proved
 Changes:
@@ -146,8 +156,7 @@ Numbers:
 ## What's only tested
 - That a program doesn't compile if it adds shares or changes, or passes one kind of percentage for
   another. test/misuse.py tries each wrong kind in each place, and fails if `Share`, `Points` or
-  `Change` gains a method that it doesn't list. A caller can still take the plain number out of one,
-  as in `Change.from_percent(points.amount)`.
+  `Change` gains a method that it doesn't list.
 - Printing and rounding, reading text, converting floats, and that fractions are in lowest terms.
 - The wording of each refusal, and the period that it names.
 - That the formulas are the right split, against a model in floats.

@@ -11,6 +11,12 @@ test "a share prints to the nearest digit, with ties away from zero" {
   expect share.format(1) == text and "{share}" == "{text} ({part} of 10000)"
 }
 
+test "a share just short of the whole prints as 100%, unless it's rounded down" {
+  uptime = Share(99_999, 100_000)
+  expect uptime.format(1) == "100.0%"
+  expect uptime.format(1, :down) == "99.9%"
+}
+
 test "a share prints with the places and rounding asked for" (
   share: Share,
   places: u8,
