@@ -155,8 +155,9 @@ Numbers:
 
 ## What's only tested
 - That a program doesn't compile if it adds shares or changes, or passes one kind of percentage for
-  another. test/misuse.py tries each wrong kind in each place, and fails if `Share`, `Points` or
-  `Change` gains a method that it doesn't list.
+  another. The types keep that rule. test/kinds.tests checks that each place takes just its own kind,
+  and fails if `Share`, `Points` or `Change` gains a method, a trait or a writable field. It doesn't
+  compile a misuse, so it takes Stet's rules for records as given.
 - Printing and rounding, reading text, converting floats, and that fractions are in lowest terms.
 - The wording of each refusal, and the period that it names.
 - That the formulas are the right split, against a model in floats.
