@@ -10,9 +10,14 @@ None.
 4. Chained changes give exactly the change from the first amount to the last.
 5. Pooling shares gives the share that I'd get by counting everyone together.
 6. Rebasing an index never alters how much it moved between two periods, and a splice adds no jump.
-7. I can't add relative changes or shares, or use one kind of percentage in place of another.
+7. I can't add relative changes or shares, or use one kind of percentage in place of another. A
+   contribution isn't a relative change, and no percentage can be a row's quantity or amount.
 8. A spliced series always reaches the latest period that either of its two series has.
 9. A refused splice gets a reason that's true of it.
+10. A bridge adds up exactly. Each product's effects make its movement, the products' figures make the
+    total's, and the contributions, by product or by effect, make the total's growth.
+11. Swapping a bridge's two periods only turns each effect's sign, with new and lost trading places.
+12. Splitting a row into several, or reordering the rows, alters no figure.
 
 ## Other rules
 - `==` on shares compares their counts, so 1 of 2 isn't 50 of 100. `compare` goes by percentage.
@@ -21,7 +26,11 @@ None.
 - An index level may be zero or negative, but can't be a base or a link.
 - A splice whose link is missing, zero or negative gets that reason, even if it also ends too soon.
 - A period with a NaN in it is refused as `out_of_order`, even as a series' first.
-- A group's name is only a label. Two groups with the same name stay separate.
+- In a breakdown, a group's name is only a label. Two groups with the same name stay separate.
+- In a bridge, names match byte for byte, so "Tea", "tea" and "tea " are three products. A name may
+  be empty.
+- A product whose rows cancel out is still listed, with zeros.
+- `==` on bridges compares the figures under each name, and ignores the products' order.
 - `Fraction.from_float` takes the number that an F64 prints as, so 0.1 is exactly 1/10. An F32 is
   widened first, so its 0.1 is 0.10000000149011612. `Fraction.parse("{x}")` avoids that.
 - `Fraction.parse` returns none beyond 5,000 digits, unless it's given a larger `max_digits`.
