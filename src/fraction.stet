@@ -133,6 +133,17 @@ pub fn Fraction.over(self, base: Fraction) -> Fraction {
   @times(Fraction { numerator: base.denominator, denominator: base.numerator })
 }
 
+// Adds by halves, since a running total grows long, and would be gone through again for every term.
+pub fn sum(terms: [Fraction]) -> Fraction {
+  decreases terms.size
+
+  if terms.is_empty() { return Fraction.from_int(0) }
+  if terms.size == 1 { return terms[0] }
+
+  half = terms.size / 2
+  sum(terms[..half]).plus(sum(terms[half..]))
+}
+
 fn power_of_ten(exponent: Size) -> Integer {
   claim result.value() > 0
 

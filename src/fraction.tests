@@ -29,6 +29,13 @@ test "arithmetic gives the schoolbook answer in lowest terms" (
 expect "{Fraction(1, 6).minus(Fraction(1, 6))}" == "0"
 expect Fraction(-6, 4).terms() == (Integer.from_int(-3), Integer.from_int(2))
 
+test "a sum is what adding one term at a time gives" (terms: [(Top, Bottom)]) {
+  fractions = terms.map(((top, bottom)) => Fraction(top, bottom))
+  var total = Fraction(0, 1)
+  for fraction in fractions { total = total.plus(fraction) }
+  expect sum(fractions).terms() == total.terms()
+}
+
 test "a divisor that isn't positive panics" {
   sim.allow_panics(2)
   divisor = each(0, -2)
