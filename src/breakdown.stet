@@ -3,6 +3,7 @@
 part proofs/breakdown
 
 import ./fraction { Fraction }
+import ./means { mean, mean_times_shift, midpoint, product_rule }
 import ./points { Points }
 import ./rational {
   Rational, exact, same_difference, same_is_transitive, same_mean, same_product, same_sum,
@@ -175,30 +176,6 @@ fn standing(share: Share, members: Int, everyone: Int, baseline: Fraction) -> St
     baseline.value(),
   )
   found
-}
-
-// Returns what a product gains when one factor shifts, while the other is held at its mean.
-fn mean_times_shift(
-  held_before: Fraction,
-  held_after: Fraction,
-  from: Fraction,
-  to: Fraction,
-) -> Fraction {
-  spec exact_mean = mean(held_before, held_after)
-  spec exact_shift = to.value().minus(from.value())
-
-  claim result.value().same(exact_mean.times(exact_shift))
-
-  (held, shift) = (midpoint(held_before, held_after), to.minus(from))
-  gain = held.times(shift)
-  proof same_product(gain.value(), held.value(), shift.value(), exact_mean, exact_shift)
-  gain
-}
-
-fn midpoint(a: Fraction, b: Fraction) -> Fraction {
-  claim result.value().same(mean(a, b))
-
-  a.plus(b).over(Fraction.from_int(2))
 }
 
 // README.md's formulas for a group's two effects, given the overall shares.

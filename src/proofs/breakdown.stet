@@ -3,8 +3,6 @@
 // effects of all the groups add up to the change in the pull of everyone, which is the movement.
 part of breakdown
 
-spec fn mean(a: Fraction, b: Fraction) -> Rational { a.value().mean(b.value()) }
-
 spec fn Group.tally(self) -> Tally {
   Tally {
     part_before: @before?.part else 0,
@@ -62,27 +60,6 @@ proof fn pull_is_linear(
   )
   same_product(found.pull(), found.weight.value(), found.lead.value(), weight, lead)
   same_is_transitive(found.pull(), weight.times(lead), pull)
-}
-
-// A product goes from a * x to b * y. The change is each factor's shift times the other's mean.
-proof fn product_rule(a: Rational, b: Rational, x: Rational, y: Rational) {
-  spec one = a.mean(b).times(y.minus(x))
-  spec other = x.mean(y).times(b.minus(a))
-  spec change = b.times(y).minus(a.times(x))
-
-  require a.bottom > 0, b.bottom > 0, x.bottom > 0, y.bottom > 0
-
-  claim one.plus(other).same(change)
-
-  // Both terms have the same denominator, so only their numerators need adding.
-  prove one.bottom == 2 * change.bottom and other.bottom == 2 * change.bottom
-  halves_add(one, other, change)
-}
-
-proof fn halves_add(one: Rational, other: Rational, sum: Rational) {
-  require sum.bottom > 0, one.bottom == 2 * sum.bottom, other.bottom == 2 * sum.bottom
-  require one.top + other.top == 2 * sum.top
-  claim one.plus(other).same(sum)
 }
 
 proof fn effects_make_the_contribution(
