@@ -6,8 +6,11 @@ must only panic explicitly
 
 import ./src/amount
 import ./src/breakdown
+import ./src/bridge
 import ./src/change
+import ./src/figures
 import ./src/fraction
+import ./src/ledger
 import ./src/points
 import ./src/rational
 import ./src/series
@@ -33,6 +36,11 @@ pub type SeriesError = series.SeriesError
 pub type Breakdown = breakdown.Breakdown
 pub type Group = breakdown.Group
 pub type Driver = breakdown.Driver
+
+// What drove a movement in a total, such as revenue.
+pub type Bridge = bridge.Bridge
+pub type Row = ledger.Row
+pub type Figures = figures.Figures
 
 // Exact numbers, and the trait for what converts to one: an Int, a Decimal or a Fraction.
 pub type Fraction = fraction.Fraction

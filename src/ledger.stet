@@ -14,7 +14,21 @@ pub fn Row.new(name: Str, quantity: any Amount, amount: any Amount) -> Row {
 // Some rows of one period, added together.
 pub data Sales { quantity: Fraction, amount: Fraction }
 
+pub fn Sales.is_sold(self) -> Bool { @quantity.sign() > 0 }
+
+pub fn Sales.price(self) -> Fraction {
+  require @is_sold()
+
+  @amount.over(@quantity)
+}
+
+pub fn Sales.pool(all: [Sales]) -> Sales {
+  Sales { quantity: sum(all.map(each => each.quantity)), amount: sum(all.map(each => each.amount)) }
+}
+
 pub data Product { name: Text, before: Sales, after: Sales }
+
+pub fn Product.continues(self) -> Bool { @before.is_sold() and @after.is_sold() }
 
 // Returns the products in the order that they first appear, reading `before` first.
 pub fn list_products(before: [Row], after: [Row]) -> List<Product> {
