@@ -1,8 +1,11 @@
 // Splits a movement in a total, such as revenue, into volume, mix and price.
+import ./amount { Amount }
+import ./change { BaseError, check_base }
 import ./figures { Figures, add_up }
 import ./fraction { Fraction }
 import ./ledger { Product, Row, Sales, list_products }
 import ./means { mean_times_shift, midpoint }
+import ./points { Points }
 
 pub type Bridge {
   // Each product's figures under its name, in the order that the names first appear.
@@ -18,6 +21,13 @@ pub fn Bridge.new(before: [Row], after: [Row]) -> Bridge {
   overall = Overall.of(ledger.filter(product => product.continues()))
   products = Map.of(ledger, product => (product.name, figures_of(product, overall)))
   Bridge { products, total: add_up(products.values()) }
+}
+
+// Returns the points that an amount, such as an effect or a product's movement, gave to the total's
+// growth. It's refused whenever that growth is, even for an amount of zero.
+pub fn Bridge.contribution(self, amount: any Amount) -> Points fails BaseError {
+  check_base(@total.before)
+  Points(amount.to_fraction().times(Fraction.from_int(100)).over(@total.before))
 }
 
 // What a continuing product is measured against, which is all of them together.

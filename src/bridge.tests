@@ -1,19 +1,16 @@
+import ./change { Change }
+import ./series { IndexSeries }
+
 type Usd = Decimal(2)
+
+fn Figures.effects(self) -> List<Fraction> { [@volume, @mix, @price, @new, @lost, @other] }
 
 // A line's amounts and the effects that aren't zero, all exactly.
 fn Figures.describe(self) -> Text {
-  effects = [
-    ("volume", @volume),
-    ("mix", @mix),
-    ("price", @price),
-    ("new", @new),
-    ("lost", @lost),
-    ("other", @other),
-  ]
-
+  names = ["volume", "mix", "price", "new", "lost", "other"]
   var text = "{@before} to {@after}"
-  for (name, effect) in effects {
-    if effect.sign() != 0 { text += ", {name} {effect}" }
+  for i, effect in @effects() {
+    if effect.sign() != 0 { text += ", {names[i]} {effect}" }
   }
 
   text
@@ -119,4 +116,63 @@ test "only the added-up quantity says whether a product is sold" {
     "pen: 8 to 8, volume 35/18, mix -35/18",
     "total: 13 to -2, volume 10/3, mix -10/3, other -15",
   ]
+}
+
+test "growth is relative to a line's own amount, and a contribution to the total's" {
+  bridge = Bridge(last_year(), this_year())
+  (basic, premium) = (bridge.products["basic"], bridge.products["premium"])
+  expect bridge.total.growth() == Change.from_percent(-4)
+  expect basic.growth() == Change.from_percent(98)
+
+  expect bridge.total.effects().map(effect => bridge.contribution(effect).amount)
+    == [180, -275, 55, 0, 0, 0].map(tenths => Fraction(tenths, 10))
+  expect bridge.contribution(basic.movement()) == Points(Fraction(245, 10))
+  expect bridge.contribution(basic.price) == Points(Fraction(35, 10))
+  expect bridge.contribution(premium.movement()) == Points(Fraction(-285, 10))
+}
+
+test "a new product contributes to growth, but has none of its own" {
+  bridge = Bridge(all_last_year(), all_this_year())
+  expect bridge.total.growth() == Change.from_percent(6)
+  expect bridge.total.effects().map(effect => bridge.contribution(effect).amount)
+    == [144, -220, 44, 240, -168, 20].map(tenths => Fraction(tenths, 10))
+
+  expect bridge.contribution(bridge.products["deluxe"].movement()) == Points(24)
+  expect bridge.products["deluxe"].growth() fails :zero_base
+  expect bridge.products["classic"].growth() == Change.from_percent(-105)
+}
+
+test "growth chains, reverses and extends an index like any other change" {
+  growth = Bridge(all_last_year(), all_this_year()).total.growth()
+  back = Bridge(all_this_year(), all_last_year()).total.growth()
+  expect growth.then(back) == Change.unchanged() and growth.reversed() == back
+
+  var index = IndexSeries([(2025, 100)])
+  index.add_change(2026, growth)
+  expect index.level(2026) == Fraction(106, 1)
+}
+
+test "a product that starts below zero contributes too" {
+  bridge = Bridge(all_this_year(), all_last_year())
+  expect bridge.products["classic"].growth() fails :negative_base
+  expect bridge.contribution(bridge.products["classic"].movement()) == Points(Fraction(840, 53))
+}
+
+test "a total that starts below zero has no growth, and nothing contributes to it" {
+  bridge = margins()
+  (a, b) = (bridge.products["a"], bridge.products["b"])
+  expect b.growth() == Change.from_percent(200)
+  expect bridge.total.growth() fails :negative_base
+
+  line = each(a, b, bridge.total)
+  expect bridge.contribution(each(line.effects() + [line.movement()])) fails :negative_base
+}
+
+test "nor has one that starts at zero" {
+  rows = [Row("a", 4, 10)]
+  bridge = each(Bridge([], rows), Bridge([], []), Bridge(rows + [Row("b", 1, -10)], rows))
+  expect bridge.total.growth() fails :zero_base
+
+  line = each(bridge.products.values() + [bridge.total])
+  expect bridge.contribution(each(line.effects() + [line.movement()])) fails :zero_base
 }

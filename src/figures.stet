@@ -1,4 +1,5 @@
 // One line of a bridge, which is a product's or the total's.
+import ./change { BaseError, Change }
 import ./fraction { Fraction, sum }
 
 const zero = Fraction.from_int(0)
@@ -20,6 +21,9 @@ pub data Figures {
 
 // Returns the amount after, less the amount before.
 pub fn Figures.movement(self) -> Fraction { @after.minus(@before) }
+
+// Returns the relative change from the amount before to the amount after.
+pub fn Figures.growth(self) -> Change fails BaseError { Change.between(@before, @after) }
 
 pub fn add_up(lines: [Figures]) -> Figures {
   Figures {

@@ -3,7 +3,9 @@
 // A test can't hold code that doesn't compile, so these check the facts that make the compiler
 // reject it. Stet has no overloads, never converts or compares one record to another, and gives a
 // record `+` and `-` only if it says `is vector`.
-import percentages { Amount, Change, Driver, Fraction, Group, IndexSeries, Points, Share }
+import percentages {
+  Amount, Bridge, Change, Driver, Fraction, Group, IndexSeries, Points, Row, Share,
+}
 import /src/change as changes
 import /src/fraction as fractions
 import /src/points as differences
@@ -82,6 +84,22 @@ test "only a plain number goes into arithmetic" {
   _ = number.compare(only(:number))
 }
 
+test "only a plain number goes into a row" {
+  _ = Row { name: "a", quantity: only(:number), amount: only(:number) }
+}
+
+fn kind_of<T: HasKind>(_value: T) -> Kind { T.kind }
+
+test "a bridge's growth is a change, its contributions are points, and its effects are numbers" {
+  bridge = Bridge([Row("a", 1, 5)], [])
+  total = bridge.total
+  expect kind_of(total.growth()) == :change
+  expect kind_of(bridge.contribution(total.lost)) == :points
+
+  effects = [total.volume, total.mix, total.price, total.new, total.lost, total.other]
+  expect kind_of(each(effects)) == :number and kind_of(total.movement()) == :number
+}
+
 // Amount is the one trait that gives this type a value, so a place that takes it asks for Amount.
 type JustAnAmount {}
 
@@ -98,6 +116,9 @@ test "a place that takes several types of number asks for an Amount" {
   var series = IndexSeries([(1, five)])
   series.add(2, five)
   expect series == IndexSeries([(1, 5), (2, 5)])
+
+  expect Row("a", five, five) == Row("a", 5, 5)
+  expect Bridge([Row("a", 1, 50)], []).contribution(five) == Points(10)
 }
 
 // Code can't ask what a type lacks, so the other tests read its declarations from the source.
