@@ -1,4 +1,6 @@
 // Exact fractions of any size, which every other type in the package is built on.
+part sums
+
 import big { Integer }
 import decimal
 import ./rational { Rational, exact }
@@ -131,17 +133,6 @@ pub fn Fraction.over(self, base: Fraction) -> Fraction {
   claim result.value().same(@value().over(base.value()))
 
   @times(Fraction { numerator: base.denominator, denominator: base.numerator })
-}
-
-// Adds by halves, since a running total grows long, and would be gone through again for every term.
-pub fn sum(terms: [Fraction]) -> Fraction {
-  decreases terms.size
-
-  if terms.is_empty() { return Fraction.from_int(0) }
-  if terms.size == 1 { return terms[0] }
-
-  half = terms.size / 2
-  sum(terms[..half]).plus(sum(terms[half..]))
 }
 
 fn power_of_ten(exponent: Size) -> Integer {

@@ -29,11 +29,25 @@ test "arithmetic gives the schoolbook answer in lowest terms" (
 expect "{Fraction(1, 6).minus(Fraction(1, 6))}" == "0"
 expect Fraction(-6, 4).terms() == (Integer.from_int(-3), Integer.from_int(2))
 
-test "a sum is what adding one term at a time gives" (terms: [(Top, Bottom)]) {
-  fractions = terms.map(((top, bottom)) => Fraction(top, bottom))
+fn running_total(terms: [Fraction]) -> Fraction {
   var total = Fraction(0, 1)
-  for fraction in fractions { total = total.plus(fraction) }
-  expect sum(fractions).terms() == total.terms()
+  for term in terms { total = total.plus(term) }
+  total
+}
+
+test "a sum is what adding one term at a time gives, in lowest terms" (terms: [(Top, Bottom)]) {
+  fractions = terms.map(((top, bottom)) => Fraction(top, bottom))
+  expect sum(fractions).terms() == running_total(fractions).terms()
+  expect sum(fractions, batch_size: each(1, 3)).terms() == running_total(fractions).terms()
+}
+
+test "a long sum is in lowest terms too, even if distant terms cancel" {
+  rises = List.filled_by(1_000, i => Fraction(i - 300, 1 + i * i))
+  expect sum(rises).terms() == running_total(rises).terms()
+
+  falls = rises.map(rise => rise.negated())
+  expect "{sum(rises + falls)}" == "0"
+  expect "{sum(rises + [Fraction(-2, 7)] + falls)}" == "-2/7"
 }
 
 test "a divisor that isn't positive panics" {

@@ -1,6 +1,8 @@
 // Exact answers grow with the input, so this checks that large inputs still finish.
-import percentages { Breakdown, Change, Fraction, Group, IndexSeries, Share }
+import percentages { Breakdown, Bridge, Change, Fraction, Group, IndexSeries, Row, Share }
 import random
+
+type Usd = Decimal(2)
 
 data WrongAnswer { job: Text }
 
@@ -13,6 +15,18 @@ fn timed<E>(job: Str, is_right: fn() -> Bool fails E) fails E | WrongAnswer {
 fn random_share(edit rng: random.Rng) -> Share {
   whole = 1 + rng.below(1_000_000)
   Share(rng.below(whole + 1), whole)
+}
+
+// 500,000 rows of 100,000 products, starting with number `first`. One row in 11 is a return.
+fn random_ledger(edit rng: random.Rng, first: Int) -> List<Row> {
+  List.filled_by(
+    500_000,
+    i => Row(
+      "product {first + i % 100_000}",
+      rng.below(1_100_000) - 100_000,
+      Usd.units(rng.below(110_000_000) - 10_000_000),
+    ),
+  )
 }
 
 fn main() {
@@ -47,5 +61,14 @@ fn main() {
     older = IndexSeries(levels[..50_001])
     joined = older.spliced(IndexSeries(levels[50_000..]).rebased(50_000), 50_000).rebased(7)
     joined.change(0, 99_999) == Change.between(levels[0].1, levels[99_999].1)
+  })
+
+  (before, after) = (random_ledger(edit rng, 0), random_ledger(edit rng, 1_000))
+  timed("a bridge of 100,000 products, with 500,000 rows in each period", () => {
+    bridge = Bridge(before, after)
+    total = bridge.total
+    effects = total.volume.plus(total.mix).plus(total.price).plus(total.new).plus(total.lost)
+    bridge.products.size == 101_000
+      and bridge.contribution(effects.plus(total.other)).amount == total.growth().percent()
   })
 }

@@ -6,16 +6,16 @@ import random
 // The jobs take up to 5 times as long as their yardsticks, and the rest is room for a busy machine.
 const most_times_slower = 10
 
-data TooSlow { job: Text, took: Duration, yardstick: Duration }
+pub data TooSlow { job: Text, took: Duration, yardstick: Duration }
 
-fn time_of<T, E>(work: fn() -> T fails E) -> Duration fails E {
+pub fn time_of<T, E>(work: fn() -> T fails E) -> Duration fails E {
   start = Clock.monotonic()
   _ = work()
   Clock.monotonic() - start
 }
 
 // A job gets three tries, since one may be held up by another program.
-fn keeps_pace<T, E>(job: Str, yardstick: Duration, work: fn() -> T fails E) fails E | TooSlow {
+pub fn keeps_pace<T, E>(job: Str, yardstick: Duration, work: fn() -> T fails E) fails E | TooSlow {
   for tries in 1..=3 {
     took = time_of(work)
     Console.print("{job}: {took}, against {yardstick}")

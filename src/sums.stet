@@ -1,0 +1,63 @@
+// Adds up many fractions. Unrelated denominators make a total very long, and the gcd of two long
+// numbers takes quadratic time. So only short batches are added in lowest terms. Their totals are
+// added without canceling, and what cancels is found at the end, one short factor at a time.
+part of fraction
+
+type BatchSize = Int where it >= 1
+
+pub fn sum(terms: [Fraction], batch_size: BatchSize = 64) -> Fraction {
+  if terms.size <= batch_size { return sum_by_halves(terms) }
+
+  (top, bottom) = sum_without_canceling(terms, batch_size)
+  common = bottom.gcd(top)
+  Fraction {
+    numerator: divide_exactly(top, common),
+    denominator: divide_exactly(bottom.whole, common),
+  }
+}
+
+// A running total would grow long, and be gone through again for every term.
+fn sum_by_halves(terms: [Fraction]) -> Fraction {
+  decreases terms.size
+
+  if terms.is_empty() { return Fraction.from_int(0) }
+  if terms.size == 1 { return terms[0] }
+
+  half = terms.size / 2
+  sum_by_halves(terms[..half]).plus(sum_by_halves(terms[half..]))
+}
+
+// Returns a numerator and its denominator.
+fn sum_without_canceling(terms: [Fraction], batch_size: BatchSize) -> (Integer, Factored) {
+  decreases terms.size
+
+  if terms.size <= batch_size {
+    total = sum_by_halves(terms)
+    return (total.numerator, Factored { whole: total.denominator, factors: [] })
+  }
+
+  half = terms.size / 2
+  (early_top, early) = sum_without_canceling(terms[..half], batch_size)
+  (late_top, late) = sum_without_canceling(terms[half..], batch_size)
+  top = early_top.mul(late.whole).add(late_top.mul(early.whole))
+  (top, Factored { whole: early.whole.mul(late.whole), factors: [early, late] })
+}
+
+// A positive number, and those that were multiplied to make it. A batch's denominator has none.
+type Factored { whole: Integer, factors: List<Factored> }
+
+// Each factor takes what it shares with `n`, out of what the factors before it have left.
+fn Factored.gcd(self, n: Integer) -> Integer {
+  division = n.div_rem_truncated(@whole) else panic("a denominator isn't zero")
+  var rest = division.remainder
+  if @factors.is_empty() { return rest.magnitude.gcd(@whole.magnitude).to_integer() }
+
+  var common = Integer.from_int(1)
+  for factor in @factors {
+    found = factor.gcd(rest)
+    rest = divide_exactly(rest, found)
+    common = common.mul(found)
+  }
+
+  common
+}
