@@ -31,7 +31,8 @@ pub fn Bridge.contribution(self, amount: any Amount) -> Points fails BaseError {
 }
 
 // What a continuing product is measured against, which is all of them together.
-type Overall { quantity_before: Fraction, quantity_after: Fraction, mean_price: Fraction }
+type Overall { before: Sales, after: Sales, mean_price: Fraction }
+  claim @before.is_sold() and @after.is_sold()
 
 // Returns none if there are no continuing products.
 fn Overall.of(continuing: [Product]) -> Overall? {
@@ -40,7 +41,7 @@ fn Overall.of(continuing: [Product]) -> Overall? {
   if not (before.is_sold() and after.is_sold()) { return none }
 
   mean_price = midpoint(before.price(), after.price())
-  Overall { quantity_before: before.quantity, quantity_after: after.quantity, mean_price }
+  Overall { before, after, mean_price }
 }
 
 fn figures_of(product: Product, overall: Overall?) -> Figures {
@@ -55,6 +56,8 @@ fn figures_of(product: Product, overall: Overall?) -> Figures {
 
 // Returns the figures of a continuing product.
 fn split(before: Sales, after: Sales, overall: Overall) -> Figures {
+  proved require before.is_sold(), after.is_sold()
+
   (old_price, new_price) = (before.price(), after.price())
   price = mean_times_shift(before.quantity, after.quantity, old_price, new_price)
   volume_and_mix = mean_times_shift(old_price, new_price, before.quantity, after.quantity)
@@ -67,6 +70,6 @@ fn split(before: Sales, after: Sales, overall: Overall) -> Figures {
 
 // Returns how much of the mean overall quantity a product gained by the change in its weight.
 fn Overall.quantity_shifted(self, before: Fraction, after: Fraction) -> Fraction {
-  (old_weight, new_weight) = (before.over(@quantity_before), after.over(@quantity_after))
-  mean_times_shift(@quantity_before, @quantity_after, old_weight, new_weight)
+  (old_weight, new_weight) = (before.over(@before.quantity), after.over(@after.quantity))
+  mean_times_shift(@before.quantity, @after.quantity, old_weight, new_weight)
 }

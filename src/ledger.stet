@@ -17,7 +17,7 @@ pub data Sales { quantity: Fraction, amount: Fraction }
 pub fn Sales.is_sold(self) -> Bool { @quantity.sign() > 0 }
 
 pub fn Sales.price(self) -> Fraction {
-  require @is_sold()
+  proved require @is_sold()
 
   @amount.over(@quantity)
 }

@@ -6,29 +6,46 @@ part of fraction
 type BatchSize = Int where it >= 1
 
 pub fn sum(terms: [Fraction], batch_size: BatchSize = 64) -> Fraction {
+  claim result.value().same(exact_sum(terms))
+
   if terms.size <= batch_size { return sum_by_halves(terms) }
 
   (top, bottom) = sum_without_canceling(terms, batch_size)
   common = bottom.gcd(top)
-  Fraction {
+  total = Fraction {
     numerator: divide_exactly(top, common),
     denominator: divide_exactly(bottom.whole, common),
   }
+
+  proof same_is_transitive(total.value(), ratio(top, bottom), exact_sum(terms))
+  total
+}
+
+pub spec fn exact_sum(terms: [Fraction]) -> Rational {
+  claim result.bottom > 0
+
+  last = terms.last() else return exact(0)
+  exact_sum(terms[..terms.size - 1]).plus(last.value())
 }
 
 // A running total would grow long, and be gone through again for every term.
 fn sum_by_halves(terms: [Fraction]) -> Fraction {
+  claim result.value().same(exact_sum(terms))
   decreases terms.size
 
   if terms.is_empty() { return Fraction.from_int(0) }
   if terms.size == 1 { return terms[0] }
 
   half = terms.size / 2
-  sum_by_halves(terms[..half]).plus(sum_by_halves(terms[half..]))
+  (early, late) = (sum_by_halves(terms[..half]), sum_by_halves(terms[half..]))
+  both = early.plus(late)
+  proof halves_make_the_sum(terms, half, early.value(), late.value(), both.value())
+  both
 }
 
 // Returns a numerator and its denominator.
 fn sum_without_canceling(terms: [Fraction], batch_size: BatchSize) -> (Integer, Factored) {
+  claim ratio(result.0, result.1).same(exact_sum(terms))
   decreases terms.size
 
   if terms.size <= batch_size {
@@ -40,7 +57,10 @@ fn sum_without_canceling(terms: [Fraction], batch_size: BatchSize) -> (Integer, 
   (early_top, early) = sum_without_canceling(terms[..half], batch_size)
   (late_top, late) = sum_without_canceling(terms[half..], batch_size)
   top = early_top.mul(late.whole).add(late_top.mul(early.whole))
-  (top, Factored { whole: early.whole.mul(late.whole), factors: [early, late] })
+  spec halves = (ratio(early_top, early), ratio(late_top, late))
+  bottom = Factored { whole: early.whole.mul(late.whole), factors: [early, late] }
+  proof halves_make_the_sum(terms, half, halves.0, halves.1, ratio(top, bottom))
+  (top, bottom)
 }
 
 // A positive number, and those that were multiplied to make it. A batch's denominator has none.
@@ -48,16 +68,46 @@ type Factored { whole: Integer, factors: List<Factored> }
 
 // Each factor takes what it shares with `n`, out of what the factors before it have left.
 fn Factored.gcd(self, n: Integer) -> Integer {
+  claim result.value() >= 0
+
   division = n.div_rem_truncated(@whole) else panic("a denominator isn't zero")
   var rest = division.remainder
   if @factors.is_empty() { return rest.magnitude.gcd(@whole.magnitude).to_integer() }
 
   var common = Integer.from_int(1)
   for factor in @factors {
+    invariant common.value() >= 0
+
     found = factor.gcd(rest)
     rest = divide_exactly(rest, found)
     common = common.mul(found)
   }
 
   common
+}
+
+spec fn ratio(top: Integer, bottom: Factored) -> Rational {
+  Rational { top: top.value(), bottom: bottom.whole.value() }
+}
+
+proof fn halves_make_the_sum(
+  terms: [Fraction],
+  at: Int,
+  early: Rational,
+  late: Rational,
+  both: Rational,
+) {
+  require 0 <= at <= terms.size, both.same(early.plus(late))
+  require early.same(exact_sum(terms[..at])), late.same(exact_sum(terms[at..]))
+  claim both.same(exact_sum(terms))
+
+  sum_splits(terms, at)
+  same_sum(both, early, late, exact_sum(terms[..at]), exact_sum(terms[at..]))
+}
+
+proof fn sum_splits(terms: [Fraction], at: Int) {
+  require 0 <= at <= terms.size
+  claim exact_sum(terms) == exact_sum(terms[..at]).plus(exact_sum(terms[at..]))
+
+  if at < terms.size { sum_splits(terms[..terms.size - 1], at) }
 }
