@@ -2,7 +2,9 @@
 // that the law holds. This file is only here for its proofs, and users can't import it.
 part src/proofs/laws
 
-import ./percentages { Amount, Breakdown, Change, Fraction, Group, IndexSeries, Points, Rational }
+import ./percentages {
+  Amount, Breakdown, Change, Fraction, Group, IndexSeries, Points, Rational, Row,
+}
 import ./src/change { combined_factor }
 import ./src/rational { exact, ratios_cancel, same_is_transitive, same_product, same_quotient }
 import ./src/series { in_proportion }
@@ -232,6 +234,7 @@ pub fn use_every_kind_of_amount(n: Int, cents: Cents, fraction: Fraction) {
 
 fn use_amount<A: Amount + Copy>(amount: A) {
   _ = Points(amount)
+  _ = Row("", amount, amount)
   _ = Change.between(amount, amount)
   _ = Change.from_percent(amount).apply(amount)
 

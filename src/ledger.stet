@@ -1,6 +1,9 @@
 // The rows of a sales ledger, and what they add up to for each product.
+part proofs/ledger
+
 import ./amount { Amount }
-import ./fraction { Fraction, sum }
+import ./fraction { Fraction, exact_sum, sum }
+import ./rational { Rational, exact, same_sum }
 
 // A product's name, a quantity, and the amount for that whole quantity. Either number may be zero
 // or negative, as with a fee, a return or a loss.
@@ -8,6 +11,10 @@ pub data Row { name: Text, quantity: Fraction, amount: Fraction }
 
 // `Row("tea", 3, Usd(10.50))` is three of tea, for $10.50 in all.
 pub fn Row.new(name: Str, quantity: any Amount, amount: any Amount) -> Row {
+  claim result.name == name
+  claim result.quantity.value() == quantity.to_fraction().value()
+  claim result.amount.value() == amount.to_fraction().value()
+
   Row { name, quantity: quantity.to_fraction(), amount: amount.to_fraction() }
 }
 
@@ -32,12 +39,67 @@ pub fn Product.continues(self) -> Bool { @before.is_sold() and @after.is_sold() 
 
 // Returns the products in the order that they first appear, reading `before` first.
 pub fn list_products(before: [Row], after: [Row]) -> List<Product> {
+  claim result.all_distinct(product => product.name)
+  claim every name: Text {
+    has_product(result, name) == (appears(name, before) or appears(name, after))
+  }
+
+  claim every product in result { product.is_from(before, after) }
+
   (earlier, later) = (before.group_by(row => row.name), after.group_by(row => row.name))
   names = earlier.keys() + later.keys().filter(name => not earlier.has(name))
-  names.map(name => Product { name, before: sales_of(name, earlier), after: sales_of(name, later) })
+  proof groups_add_up(before, earlier)
+  proof groups_add_up(after, later)
+  products = names.map(name => Product {
+    name,
+    before: sales_of(name, earlier),
+    after: sales_of(name, later),
+  })
+
+  prove every name: Text { names.has(name) == (earlier.has(name) or later.has(name)) }
+  prove products.map(product => product.name) == names
+  products
 }
 
 fn sales_of(name: Text, groups: Map<Text, List<Row>>) -> Sales {
+  claim result.value().same(row_total(groups.get(name) else []))
+
   rows = groups.get(name) else []
   Sales { quantity: sum(rows.map(row => row.quantity)), amount: sum(rows.map(row => row.amount)) }
+}
+
+// The rest is for claims.
+
+pub spec data ExactSales { quantity: Rational, amount: Rational }
+
+pub spec fn Sales.value(self) -> ExactSales {
+  ExactSales { quantity: @quantity.value(), amount: @amount.value() }
+}
+
+pub spec fn ExactSales.same(self, other: ExactSales) -> Bool {
+  @quantity.same(other.quantity) and @amount.same(other.amount)
+}
+
+pub spec fn ExactSales.plus(self, other: ExactSales) -> ExactSales {
+  ExactSales { quantity: @quantity.plus(other.quantity), amount: @amount.plus(other.amount) }
+}
+
+// What the rows that have any of these names add up to.
+pub spec fn added_up(rows: [Row], names: [Text]) -> ExactSales {
+  claim result.quantity.bottom > 0 and result.amount.bottom > 0
+
+  last = rows.last() else return ExactSales { quantity: exact(0), amount: exact(0) }
+  earlier = added_up(rows[..rows.size - 1], names)
+  if not names.has(last.name) { return earlier }
+  earlier.plus(ExactSales { quantity: last.quantity.value(), amount: last.amount.value() })
+}
+
+pub spec fn appears(name: Text, rows: [Row]) -> Bool { rows.any(row => row.name == name) }
+
+pub spec fn has_product(products: [Product], name: Text) -> Bool {
+  products.map(product => product.name).has(name)
+}
+
+pub spec fn Product.is_from(self, before: [Row], after: [Row]) -> Bool {
+  @before.value().same(added_up(before, [@name])) and @after.value().same(added_up(after, [@name]))
 }
