@@ -46,5 +46,6 @@ pub type Figures = figures.Figures
 pub type Fraction = fraction.Fraction
 pub trait Amount = amount.Amount
 
-// What a Fraction stands for in claims.
+// What a Fraction and a bridge's Figures stand for in claims.
 pub type Rational = rational.Rational
+pub type ExactFigures = figures.ExactFigures

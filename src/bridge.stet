@@ -1,11 +1,20 @@
 // Splits a movement in a total, such as revenue, into volume, mix and price.
+part proofs/bridge
+
 import ./amount { Amount }
 import ./change { BaseError, check_base }
-import ./figures { Figures, add_up }
+import ./figures { Figures, add_up, same_lines }
+import ./formulas {
+  Trade, continuing_names, figures_for, overall_trade, same_figures, same_standing, trade_of,
+}
 import ./fraction { Fraction }
-import ./ledger { Product, Row, Sales, list_products }
-import ./means { mean_times_shift, midpoint }
+import ./ledger {
+  Product, Row, Sales, appears, exact_pool, has_product, list_products, names_are_a_set,
+  nothing_is_sold_without_rows, pooling_is_adding_up, same_sales,
+}
+import ./means { mean_times_shift, midpoint, pair, same_mean_times_shift }
 import ./points { Points }
+import ./rational { same_difference, same_mean, same_product }
 
 pub type Bridge {
   // Each product's figures under its name, in the order that the names first appear.
@@ -17,9 +26,27 @@ Bridge is Equal
 
 // Takes a ledger's rows for two periods. No rows are refused, and either list may be empty.
 pub fn Bridge.new(before: [Row], after: [Row]) -> Bridge {
+  claim every name: Text {
+    result.products.has(name) == (appears(name, before) or appears(name, after))
+  }
+
+  claim every name, line in result.products { line.value().same(figures_for(name, before, after)) }
+
   ledger = list_products(before, after)
-  overall = Overall.of(ledger.filter(product => product.continues()))
-  products = Map.of(ledger, product => (product.name, figures_of(product, overall)))
+  continuing = ledger.filter(product => product.continues())
+  overall = Overall.of(continuing)
+  proof continuing_make_the_overall(before, after, ledger, continuing, overall)
+
+  var products = Map<Text, Figures>()
+  for at, product in ledger {
+    invariant every name: Text { products.has(name) == has_product(ledger[..at], name) }
+    invariant every name, line in products { line.value().same(figures_for(name, before, after)) }
+
+    line = figures_of(product, overall)
+    proof figures_follow_from_the_rows(before, after, product, overall, line)
+    products[product.name] = line
+  }
+
   Bridge { products, total: add_up(products.values()) }
 }
 
@@ -33,18 +60,42 @@ pub fn Bridge.contribution(self, amount: any Amount) -> Points fails BaseError {
 // What a continuing product is measured against, which is all of them together.
 type Overall { before: Sales, after: Sales, mean_price: Fraction }
   claim @before.is_sold() and @after.is_sold()
+  claim @mean_price.value().same(trade(@before, @after).prices().mean())
 
 // Returns none if there are no continuing products.
 fn Overall.of(continuing: [Product]) -> Overall? {
+  proved require continuing.all(product => product.continues())
+  claim if result is some(all) {
+    all.trade().same(pooled(continuing))
+  } else {
+    continuing.is_empty()
+  }
+
   before = Sales.pool(continuing.map(product => product.before))
   after = Sales.pool(continuing.map(product => product.after))
+  proof pooling_continues(continuing)
+  proof same_standing(trade(before, after), pooled(continuing))
   if not (before.is_sold() and after.is_sold()) { return none }
 
-  mean_price = midpoint(before.price(), after.price())
-  Overall { before, after, mean_price }
+  Overall { before, after, mean_price: mean_price(before, after) }
+}
+
+fn mean_price(before: Sales, after: Sales) -> Fraction {
+  spec prices = trade(before, after).prices()
+
+  proved require before.is_sold(), after.is_sold()
+  claim result.value().same(prices.mean())
+
+  (from, to) = (before.price(), after.price())
+  middle = midpoint(from, to)
+  proof same_mean(middle.value(), from.value(), to.value(), prices.before, prices.after)
+  middle
 }
 
 fn figures_of(product: Product, overall: Overall?) -> Figures {
+  proved require if product.continues() { overall is not none }
+  claim result.value().same(trade(product.before, product.after).figures(trade_or_nothing(overall)))
+
   (before, after) = (product.before.amount, product.after.amount)
   match (product.before.is_sold(), product.after.is_sold()) {
     (true, true) => split(product.before, product.after, overall else panic("this one continues"))
@@ -56,20 +107,59 @@ fn figures_of(product: Product, overall: Overall?) -> Figures {
 
 // Returns the figures of a continuing product.
 fn split(before: Sales, after: Sales, overall: Overall) -> Figures {
+  spec mine = trade(before, after)
+
   proved require before.is_sold(), after.is_sold()
+  claim result.value().same(mine.figures(overall.trade()))
 
   (old_price, new_price) = (before.price(), after.price())
   price = mean_times_shift(before.quantity, after.quantity, old_price, new_price)
   volume_and_mix = mean_times_shift(old_price, new_price, before.quantity, after.quantity)
-
-  lead = midpoint(old_price, new_price).minus(overall.mean_price)
-  mix = overall.quantity_shifted(before.quantity, after.quantity).times(lead)
+  mix = overall.mix(before, after)
   volume = volume_and_mix.minus(mix)
+
+  spec (quantities, prices) = (mine.quantities(), pair(old_price, new_price))
+  proof same_mean_times_shift(price.value(), quantities, prices, quantities, mine.prices())
+  proof same_mean_times_shift(volume_and_mix.value(), prices, quantities, mine.prices(), quantities)
+  proof same_difference(
+    volume.value(),
+    volume_and_mix.value(),
+    mix.value(),
+    mine.volume_and_mix(),
+    mine.mix_effect(overall.trade()),
+  )
   Figures { before: before.amount, after: after.amount, volume, mix, price }
 }
 
-// Returns how much of the mean overall quantity a product gained by the change in its weight.
-fn Overall.quantity_shifted(self, before: Fraction, after: Fraction) -> Fraction {
-  (old_weight, new_weight) = (before.over(@before.quantity), after.over(@after.quantity))
-  mean_times_shift(@before.quantity, @after.quantity, old_weight, new_weight)
+fn Overall.mix(self, before: Sales, after: Sales) -> Fraction {
+  spec mine = trade(before, after)
+  spec all = @trade()
+
+  proved require before.is_sold(), after.is_sold()
+  claim result.value().same(mine.mix_effect(all))
+
+  old_weight = before.quantity.over(@before.quantity)
+  new_weight = after.quantity.over(@after.quantity)
+  shifted = mean_times_shift(@before.quantity, @after.quantity, old_weight, new_weight)
+  own_price = mean_price(before, after)
+  lead = own_price.minus(@mean_price)
+  mix = shifted.times(lead)
+
+  spec (quantities, weights) = (all.quantities(), pair(old_weight, new_weight))
+  proof same_mean_times_shift(shifted.value(), quantities, weights, quantities, mine.weights(all))
+  proof same_difference(
+    lead.value(),
+    own_price.value(),
+    @mean_price.value(),
+    mine.prices().mean(),
+    all.prices().mean(),
+  )
+  proof same_product(
+    mix.value(),
+    shifted.value(),
+    lead.value(),
+    mine.quantity_shifted(all),
+    mine.lead(all),
+  )
+  mix
 }

@@ -1,6 +1,7 @@
 // One line of a bridge, which is a product's or the total's.
 import ./change { BaseError, Change }
 import ./fraction { Fraction, sum }
+import ./rational { Rational, same_is_transitive }
 
 const zero = Fraction.from_int(0)
 
@@ -36,4 +37,55 @@ pub fn add_up(lines: [Figures]) -> Figures {
     lost: sum(lines.map(line => line.lost)),
     other: sum(lines.map(line => line.other)),
   }
+}
+
+// The rest is for claims.
+
+pub spec data ExactFigures {
+  before: Rational,
+  after: Rational,
+  volume: Rational,
+  mix: Rational,
+  price: Rational,
+  new: Rational,
+  lost: Rational,
+  other: Rational,
+}
+
+pub spec fn Figures.value(self) -> ExactFigures {
+  ExactFigures {
+    before: @before.value(),
+    after: @after.value(),
+    volume: @volume.value(),
+    mix: @mix.value(),
+    price: @price.value(),
+    new: @new.value(),
+    lost: @lost.value(),
+    other: @other.value(),
+  }
+}
+
+pub spec fn ExactFigures.same(self, line: ExactFigures) -> Bool {
+  @before.same(line.before)
+    and @after.same(line.after)
+    and @volume.same(line.volume)
+    and @mix.same(line.mix)
+    and @price.same(line.price)
+    and @new.same(line.new)
+    and @lost.same(line.lost)
+    and @other.same(line.other)
+}
+
+pub proof fn same_lines(a: ExactFigures, b: ExactFigures, c: ExactFigures) {
+  require a.same(b), b.same(c)
+  claim a.same(c)
+
+  same_is_transitive(a.before, b.before, c.before)
+  same_is_transitive(a.after, b.after, c.after)
+  same_is_transitive(a.volume, b.volume, c.volume)
+  same_is_transitive(a.mix, b.mix, c.mix)
+  same_is_transitive(a.price, b.price, c.price)
+  same_is_transitive(a.new, b.new, c.new)
+  same_is_transitive(a.lost, b.lost, c.lost)
+  same_is_transitive(a.other, b.other, c.other)
 }

@@ -3,7 +3,7 @@ part proofs/ledger
 
 import ./amount { Amount }
 import ./fraction { Fraction, exact_sum, sum }
-import ./rational { Rational, exact, same_sum }
+import ./rational { Rational, exact, same_is_transitive, same_sum }
 
 // A product's name, a quantity, and the amount for that whole quantity. Either number may be zero
 // or negative, as with a fee, a return or a loss.
@@ -30,6 +30,8 @@ pub fn Sales.price(self) -> Fraction {
 }
 
 pub fn Sales.pool(all: [Sales]) -> Sales {
+  claim result.value().same(exact_pool(all))
+
   Sales { quantity: sum(all.map(each => each.quantity)), amount: sum(all.map(each => each.amount)) }
 }
 
@@ -76,6 +78,10 @@ pub spec fn Sales.value(self) -> ExactSales {
   ExactSales { quantity: @quantity.value(), amount: @amount.value() }
 }
 
+spec fn Row.sales(self) -> ExactSales {
+  ExactSales { quantity: @quantity.value(), amount: @amount.value() }
+}
+
 pub spec fn ExactSales.same(self, other: ExactSales) -> Bool {
   @quantity.same(other.quantity) and @amount.same(other.amount)
 }
@@ -84,14 +90,20 @@ pub spec fn ExactSales.plus(self, other: ExactSales) -> ExactSales {
   ExactSales { quantity: @quantity.plus(other.quantity), amount: @amount.plus(other.amount) }
 }
 
+pub spec fn exact_pool(all: [Sales]) -> ExactSales {
+  ExactSales {
+    quantity: exact_sum(all.map(each => each.quantity)),
+    amount: exact_sum(all.map(each => each.amount)),
+  }
+}
+
 // What the rows that have any of these names add up to.
 pub spec fn added_up(rows: [Row], names: [Text]) -> ExactSales {
   claim result.quantity.bottom > 0 and result.amount.bottom > 0
 
   last = rows.last() else return ExactSales { quantity: exact(0), amount: exact(0) }
   earlier = added_up(rows[..rows.size - 1], names)
-  if not names.has(last.name) { return earlier }
-  earlier.plus(ExactSales { quantity: last.quantity.value(), amount: last.amount.value() })
+  if names.has(last.name) { earlier.plus(last.sales()) } else { earlier }
 }
 
 pub spec fn appears(name: Text, rows: [Row]) -> Bool { rows.any(row => row.name == name) }

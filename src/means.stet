@@ -1,6 +1,6 @@
 // Splits the change in a multiplication between its two factors, with nothing left over.
 import ./fraction { Fraction }
-import ./rational { Rational, same_product }
+import ./rational { Rational, same_difference, same_mean, same_product }
 
 // Returns what a product gains when one factor shifts, while the other is held at its mean.
 pub fn mean_times_shift(
@@ -47,4 +47,27 @@ proof fn halves_add(one: Rational, other: Rational, sum: Rational) {
   require sum.bottom > 0, one.bottom == 2 * sum.bottom, other.bottom == 2 * sum.bottom
   require one.top + other.top == 2 * sum.top
   claim one.plus(other).same(sum)
+}
+
+// A factor in the two periods, for use in claims.
+pub spec data Pair { before: Rational, after: Rational }
+
+pub spec fn pair(before: Fraction, after: Fraction) -> Pair {
+  Pair { before: before.value(), after: after.value() }
+}
+
+pub spec fn Pair.mean(self) -> Rational { @before.mean(@after) }
+pub spec fn Pair.shift(self) -> Rational { @after.minus(@before) }
+
+pub spec fn Pair.same(self, other: Pair) -> Bool {
+  @before.same(other.before) and @after.same(other.after)
+}
+
+pub proof fn same_mean_times_shift(gain: Rational, a: Pair, b: Pair, x: Pair, y: Pair) {
+  require gain.same(a.mean().times(b.shift())), a.same(x), b.same(y)
+  claim gain.same(x.mean().times(y.shift()))
+
+  same_mean(a.mean(), a.before, a.after, x.before, x.after)
+  same_difference(b.shift(), b.after, b.before, y.after, y.before)
+  same_product(gain, a.mean(), b.shift(), x.mean(), y.shift())
 }

@@ -31,3 +31,76 @@ proof fn groups_add_up(rows: [Row], groups: Map<Text, List<Row>>) {
     if not groups.has(name) { filter_none(rows, row => row.name == name) }
   }
 }
+
+pub proof fn same_sales(a: ExactSales, b: ExactSales, c: ExactSales) {
+  require a.same(b), b.same(c)
+  claim a.same(c)
+
+  same_is_transitive(a.quantity, b.quantity, c.quantity)
+  same_is_transitive(a.amount, b.amount, c.amount)
+}
+
+proof fn same_sales_sum(a: ExactSales, b: ExactSales, x: ExactSales, y: ExactSales) {
+  require a.same(x), b.same(y)
+  claim a.plus(b).same(x.plus(y))
+
+  same_sum(a.plus(b).quantity, a.quantity, b.quantity, x.quantity, y.quantity)
+  same_sum(a.plus(b).amount, a.amount, b.amount, x.amount, y.amount)
+}
+
+pub proof fn nothing_is_sold_without_rows(rows: [Row], name: Text) {
+  claim appears(name, rows) or added_up(rows, [name]).quantity == exact(0)
+
+  if rows.size > 0 { nothing_is_sold_without_rows(rows[..rows.size - 1], name) }
+}
+
+pub proof fn names_are_a_set(rows: [Row], names: [Text], others: [Text]) {
+  require every name: Text { names.has(name) == others.has(name) }
+  claim added_up(rows, names) == added_up(rows, others)
+
+  if rows.size > 0 { names_are_a_set(rows[..rows.size - 1], names, others) }
+}
+
+proof fn one_more_name(rows: [Row], names: [Text], name: Text) {
+  require not names.has(name)
+  claim added_up(rows, names + [name]) == added_up(rows, names).plus(added_up(rows, [name]))
+
+  if rows.last() is some(last) {
+    earlier = rows[..rows.size - 1]
+    one_more_name(earlier, names, name)
+    prove (names + [name]).has(last.name) == (names.has(last.name) or last.name == name)
+    addition_has_no_order(added_up(earlier, names), added_up(earlier, [name]), last.sales())
+  }
+}
+
+proof fn addition_has_no_order(a: ExactSales, b: ExactSales, c: ExactSales) {
+  claim a.plus(b).plus(c) == a.plus(b.plus(c)) and a.plus(b).plus(c) == a.plus(c).plus(b)
+}
+
+proof fn no_names(rows: [Row]) {
+  claim added_up(rows, []) == ExactSales { quantity: exact(0), amount: exact(0) }
+
+  if rows.size > 0 { no_names(rows[..rows.size - 1]) }
+}
+
+pub proof fn pooling_is_adding_up(rows: [Row], names: [Text], sales: [Sales]) {
+  require names.size == sales.size, names.all_distinct(name => name)
+  require every i, name in names { sales[i].value().same(added_up(rows, [name])) }
+  claim exact_pool(sales).same(added_up(rows, names))
+
+  if names.size == 0 {
+    no_names(rows)
+  } else {
+    last = names.size - 1
+    pooling_is_adding_up(rows, names[..last], sales[..last])
+    one_more_name(rows, names[..last], names[last])
+    prove names[..last] + [names[last]] == names
+    prove exact_pool(sales) == exact_pool(sales[..last]).plus(sales[last].value())
+    same_sales_sum(
+      exact_pool(sales[..last]),
+      sales[last].value(),
+      added_up(rows, names[..last]),
+      added_up(rows, [names[last]]),
+    )
+  }
+}
