@@ -3,9 +3,10 @@ part proofs/bridge
 
 import ./amount { Amount }
 import ./change { BaseError, check_base }
-import ./figures { Figures, add_up, same_lines }
+import ./figures { Figures, add_up, exact_total, same_line_adds_up, same_lines, the_total_adds_up }
 import ./formulas {
-  Trade, continuing_names, figures_for, overall_trade, same_figures, same_standing, trade_of,
+  Trade, continuing_names, figures_for, overall_trade, same_figures, same_standing,
+  the_formulas_add_up, trade_of,
 }
 import ./fraction { Fraction }
 import ./ledger {
@@ -21,6 +22,10 @@ pub type Bridge {
   pub readonly products: Map<Text, Figures>,
   pub readonly total: Figures,
 }
+  // Each line's effects make its movement, and the products' figures make the total's.
+  claim every _, line in @products { line.value().adds_up() }
+  claim @total.value().adds_up()
+  claim @total.value().same(exact_total(@products.values()))
 
 Bridge is Equal
 
@@ -41,13 +46,18 @@ pub fn Bridge.new(before: [Row], after: [Row]) -> Bridge {
   for at, product in ledger {
     invariant every name: Text { products.has(name) == has_product(ledger[..at], name) }
     invariant every name, line in products { line.value().same(figures_for(name, before, after)) }
+    invariant every _, line in products { line.value().adds_up() }
 
     line = figures_of(product, overall)
     proof figures_follow_from_the_rows(before, after, product, overall, line)
     products[product.name] = line
   }
 
-  Bridge { products, total: add_up(products.values()) }
+  lines = products.values()
+  total = add_up(lines)
+  proof the_total_adds_up(lines)
+  proof same_line_adds_up(total.value(), exact_total(lines))
+  Bridge { products, total }
 }
 
 // Returns the points that an amount, such as an effect or a product's movement, gave to the total's

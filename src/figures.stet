@@ -1,7 +1,9 @@
 // One line of a bridge, which is a product's or the total's.
+part proofs/figures
+
 import ./change { BaseError, Change }
-import ./fraction { Fraction, sum }
-import ./rational { Rational, same_is_transitive }
+import ./fraction { Fraction, exact_sum, sum }
+import ./rational { Rational, same_difference, same_is_transitive, same_sum }
 
 const zero = Fraction.from_int(0)
 
@@ -21,12 +23,18 @@ pub data Figures {
 }
 
 // Returns the amount after, less the amount before.
-pub fn Figures.movement(self) -> Fraction { @after.minus(@before) }
+pub fn Figures.movement(self) -> Fraction {
+  claim result.value().same(@value().movement())
+
+  @after.minus(@before)
+}
 
 // Returns the relative change from the amount before to the amount after.
 pub fn Figures.growth(self) -> Change fails BaseError { Change.between(@before, @after) }
 
 pub fn add_up(lines: [Figures]) -> Figures {
+  claim result.value().same(exact_total(lines))
+
   Figures {
     before: sum(lines.map(line => line.before)),
     after: sum(lines.map(line => line.after)),
@@ -76,16 +84,23 @@ pub spec fn ExactFigures.same(self, line: ExactFigures) -> Bool {
     and @other.same(line.other)
 }
 
-pub proof fn same_lines(a: ExactFigures, b: ExactFigures, c: ExactFigures) {
-  require a.same(b), b.same(c)
-  claim a.same(c)
+pub spec fn ExactFigures.movement(self) -> Rational { @after.minus(@before) }
 
-  same_is_transitive(a.before, b.before, c.before)
-  same_is_transitive(a.after, b.after, c.after)
-  same_is_transitive(a.volume, b.volume, c.volume)
-  same_is_transitive(a.mix, b.mix, c.mix)
-  same_is_transitive(a.price, b.price, c.price)
-  same_is_transitive(a.new, b.new, c.new)
-  same_is_transitive(a.lost, b.lost, c.lost)
-  same_is_transitive(a.other, b.other, c.other)
+pub spec fn ExactFigures.effects(self) -> Rational {
+  @volume.plus(@mix).plus(@price).plus(@new).plus(@lost).plus(@other)
+}
+
+pub spec fn ExactFigures.adds_up(self) -> Bool { @effects().same(@movement()) }
+
+pub spec fn exact_total(lines: [Figures]) -> ExactFigures {
+  ExactFigures {
+    before: exact_sum(lines.map(line => line.before)),
+    after: exact_sum(lines.map(line => line.after)),
+    volume: exact_sum(lines.map(line => line.volume)),
+    mix: exact_sum(lines.map(line => line.mix)),
+    price: exact_sum(lines.map(line => line.price)),
+    new: exact_sum(lines.map(line => line.new)),
+    lost: exact_sum(lines.map(line => line.lost)),
+    other: exact_sum(lines.map(line => line.other)),
+  }
 }

@@ -80,7 +80,10 @@ proof fn figures_follow_from_the_rows(
   require line.value().same(mine.figures(trade_or_nothing(overall)))
 
   claim line.value().same(figures_for(product.name, before, after))
+  claim line.value().adds_up()
 
+  the_formulas_add_up(mine, trade_or_nothing(overall))
+  same_line_adds_up(line.value(), mine.figures(trade_or_nothing(overall)))
   same_figures(
     mine,
     trade_or_nothing(overall),

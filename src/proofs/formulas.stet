@@ -1,4 +1,5 @@
-// Why the formulas give the same figures, whatever terms their numbers are in.
+// Why the formulas give the same figures, whatever terms their numbers are in, and why
+// their effects make the movement.
 part of formulas
 
 pub proof fn same_figures(a: Trade, a_overall: Trade, b: Trade, b_overall: Trade) {
@@ -70,4 +71,36 @@ proof fn same_mix(a: Trade, a_overall: Trade, b: Trade, b_overall: Trade) {
     b.weights(b_overall),
   )
   same_product(a.mix_effect(a_overall), shifted, lead, b.quantity_shifted(b_overall), b_lead)
+}
+
+pub proof fn the_formulas_add_up(trade: Trade, overall: Trade) {
+  require trade.same(trade), if trade.continues() { overall.same(overall) and overall.continues() }
+  claim trade.figures(overall).adds_up()
+
+  if trade.continues() {
+    same_prices(trade, trade)
+    same_mix(trade, overall, trade, overall)
+    (line, both) = (trade.figures(overall), trade.price_effect().plus(trade.volume_and_mix()))
+    mix_cancels(trade.volume_and_mix(), line.mix, line.price)
+    quantity_and_price_make_the_movement(trade)
+    same_is_transitive(line.effects(), both, line.movement())
+  }
+}
+
+proof fn mix_cancels(volume_and_mix: Rational, mix: Rational, price: Rational) {
+  require volume_and_mix.bottom > 0, mix.bottom > 0, price.bottom > 0
+  claim volume_and_mix.minus(mix).plus(mix).plus(price).same(price.plus(volume_and_mix))
+}
+
+proof fn quantity_and_price_make_the_movement(trade: Trade) {
+  spec both = trade.price_effect().plus(trade.volume_and_mix())
+
+  require trade.same(trade), trade.continues()
+
+  claim both.same(trade.after.amount.minus(trade.before.amount))
+
+  (quantities, prices) = (trade.quantities(), trade.prices())
+  product_rule(quantities.before, quantities.after, prices.before, prices.after)
+  (before, after) = (quantities.before.times(prices.before), quantities.after.times(prices.after))
+  same_difference(both, after, before, trade.after.amount, trade.before.amount)
 }
