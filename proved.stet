@@ -3,10 +3,15 @@
 part src/proofs/laws
 
 import ./percentages {
-  Amount, Breakdown, Change, Fraction, Group, IndexSeries, Points, Rational, Row,
+  Amount, Breakdown, Bridge, Change, ExactFigures, Fraction, Group, IndexSeries, Points, Rational,
+  Row,
 }
 import ./src/change { combined_factor }
-import ./src/rational { exact, ratios_cancel, same_is_transitive, same_product, same_quotient }
+import ./src/figures { exact_total, movements_add }
+import ./src/fraction { exact_sum }
+import ./src/rational {
+  exact, ratios_cancel, same_difference, same_is_transitive, same_product, same_quotient, same_sum,
+}
 import ./src/series { in_proportion }
 
 pub fn a_change_and_its_reverse_cancel(change: Change) -> Bool {
@@ -131,6 +136,78 @@ pub fn a_within_effect_goes_the_way_its_group_did(groups: [Group], at: Size) -> 
   effect.sign() == after.compare(before)
 }
 
+pub fn the_effects_contribute_the_growth(bridge: Bridge) -> Bool {
+  require bridge.total.before.sign() > 0
+  claim succeeds and result
+
+  total = bridge.total
+  effects: List<Fraction> = [
+    total.volume,
+    total.mix,
+    total.price,
+    total.new,
+    total.lost,
+    total.other,
+  ]
+  prove exact_sum(effects) == total.value().effects() by { unfold exact_sum(effects) 7 }
+  contribute_the_growth(bridge, effects)
+}
+
+pub fn the_products_contribute_the_growth(bridge: Bridge) -> Bool {
+  require bridge.total.before.sign() > 0
+  claim succeeds and result
+
+  lines = bridge.products.values()
+  movements = lines.map(line => line.movement())
+
+  spec (total, exactly) = (bridge.total.value(), exact_total(lines))
+  proof movements_add(lines, movements)
+  proof same_difference(
+    exact_sum(movements),
+    exactly.after,
+    exactly.before,
+    total.after,
+    total.before,
+  )
+  contribute_the_growth(bridge, movements)
+}
+
+// The contributions of any amounts that make the total's movement add up to its growth.
+fn contribute_the_growth(bridge: Bridge, amounts: [Fraction]) -> Bool {
+  spec base = bridge.total.before.value()
+
+  proved require base.top > 0, exact_sum(amounts).same(bridge.total.value().movement())
+  claim succeeds and result
+
+  var points = Points(0)
+  for at, amount in amounts {
+    invariant points.amount.value().same(percent_of(exact_sum(amounts[..at]), base))
+
+    spec earlier = points.amount.value()
+    own = bridge.contribution(amount)
+    points = points.plus(own)
+    proof percentages_add(
+      points.amount.value(),
+      earlier,
+      own.amount.value(),
+      exact_sum(amounts[..at]),
+      amount.value(),
+      base,
+    )
+  }
+
+  growth = bridge.total.growth()
+  percent = growth.percent()
+  proof growth_is_the_movement(
+    points.amount.value(),
+    exact_sum(amounts),
+    percent.value(),
+    growth,
+    bridge.total.value(),
+  )
+  points.amount == percent
+}
+
 // The laws below pick each period by its position in the series' readings.
 
 pub fn rebasing_alters_no_change(
@@ -234,7 +311,7 @@ pub fn use_every_kind_of_amount(n: Int, cents: Cents, fraction: Fraction) {
 
 fn use_amount<A: Amount + Copy>(amount: A) {
   _ = Points(amount)
-  _ = Row("", amount, amount)
+  _ = Bridge([Row("", amount, amount)], []).contribution(amount)
   _ = Change.between(amount, amount)
   _ = Change.from_percent(amount).apply(amount)
 

@@ -15,7 +15,7 @@ import ./ledger {
 }
 import ./means { mean_times_shift, midpoint, pair, same_mean_times_shift }
 import ./points { Points }
-import ./rational { same_difference, same_mean, same_product }
+import ./rational { exact, same_difference, same_mean, same_product, same_quotient }
 
 pub type Bridge {
   // Each product's figures under its name, in the order that the names first appear.
@@ -63,8 +63,22 @@ pub fn Bridge.new(before: [Row], after: [Row]) -> Bridge {
 // Returns the points that an amount, such as an effect or a product's movement, gave to the total's
 // growth. It's refused whenever that growth is, even for an amount of zero.
 pub fn Bridge.contribution(self, amount: any Amount) -> Points fails BaseError {
+  spec base = @total.before.value()
+  spec hundredfold = amount.to_fraction().value().times(exact(100))
+
+  claim if base.top == 0 {
+    fails :zero_base
+  } else if base.top < 0 {
+    fails :negative_base
+  } else {
+    succeeds and result.amount.value().same(hundredfold.over(base))
+  }
+
   check_base(@total.before)
-  Points(amount.to_fraction().times(Fraction.from_int(100)).over(@total.before))
+  scaled = amount.to_fraction().times(Fraction.from_int(100))
+  points = scaled.over(@total.before)
+  proof same_quotient(points.value(), scaled.value(), base, hundredfold, base)
+  Points(points)
 }
 
 // What a continuing product is measured against, which is all of them together.

@@ -30,7 +30,17 @@ pub fn Figures.movement(self) -> Fraction {
 }
 
 // Returns the relative change from the amount before to the amount after.
-pub fn Figures.growth(self) -> Change fails BaseError { Change.between(@before, @after) }
+pub fn Figures.growth(self) -> Change fails BaseError {
+  claim if @before.value().top == 0 {
+    fails :zero_base
+  } else if @before.value().top < 0 {
+    fails :negative_base
+  } else {
+    succeeds and result.factor.value().same(@after.value().over(@before.value()))
+  }
+
+  Change.between(@before, @after)
+}
 
 pub fn add_up(lines: [Figures]) -> Figures {
   claim result.value().same(exact_total(lines))

@@ -102,3 +102,25 @@ pub proof fn the_total_adds_up(lines: [Figures]) {
     two_lines_add_up(exact_total(earlier), last.value())
   }
 }
+
+pub proof fn movements_add(lines: [Figures], movements: [Fraction]) {
+  require movements.size == lines.size
+  require every i, line in lines { movements[i].value().same(line.value().movement()) }
+  claim exact_sum(movements).same(exact_total(lines).movement())
+
+  if lines.size > 0 {
+    last = lines.size - 1
+    (earlier, latest) = (exact_total(lines[..last]), lines[last].value())
+    movements_add(lines[..last], movements[..last])
+    one_more_line(lines, line => line.before)
+    one_more_line(lines, line => line.after)
+    prove exact_total(lines).movement() == earlier.movement().plus(latest.movement())
+    same_sum(
+      exact_sum(movements),
+      exact_sum(movements[..last]),
+      movements[last].value(),
+      earlier.movement(),
+      latest.movement(),
+    )
+  }
+}
