@@ -3,11 +3,12 @@
 part src/proofs/laws
 
 import ./percentages {
-  Amount, Breakdown, Bridge, Change, ExactFigures, Fraction, Group, IndexSeries, Points, Rational,
-  Row,
+  Amount, Breakdown, Bridge, Change, ExactFigures, Figures, Fraction, Group, IndexSeries, Points,
+  Rational, Row,
 }
 import ./src/change { combined_factor }
-import ./src/figures { exact_total, movements_add }
+import ./src/figures { exact_total, movements_add, same_lines }
+import ./src/formulas { figures_for, swapping_turns_the_figures }
 import ./src/fraction { exact_sum }
 import ./src/rational {
   exact, ratios_cancel, same_difference, same_is_transitive, same_product, same_quotient, same_sum,
@@ -206,6 +207,29 @@ fn contribute_the_growth(bridge: Bridge, amounts: [Fraction]) -> Bool {
     bridge.total.value(),
   )
   points.amount == percent
+}
+
+pub fn swapping_the_periods_turns_each_effect(before: [Row], after: [Row], name: Text) -> Bool {
+  claim result
+
+  (forward, backward) = (Bridge(before, after), Bridge(after, before))
+  there = forward.products.get(name) else return not backward.products.has(name)
+  back = backward.products.get(name) else return false
+  turned = Figures {
+    before: there.after,
+    after: there.before,
+    volume: there.volume.negated(),
+    mix: there.mix.negated(),
+    price: there.price.negated(),
+    new: there.lost.negated(),
+    lost: there.new.negated(),
+    other: there.other.negated(),
+  }
+
+  proof swapping_turns_the_figures(name, before, after)
+  proof same_lines_turned(there.value(), figures_for(name, before, after))
+  proof same_lines(back.value(), figures_for(name, after, before), turned.value())
+  back == turned
 }
 
 // The laws below pick each period by its position in the series' readings.

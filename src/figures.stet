@@ -102,6 +102,20 @@ pub spec fn ExactFigures.effects(self) -> Rational {
 
 pub spec fn ExactFigures.adds_up(self) -> Bool { @effects().same(@movement()) }
 
+// What a line should become when its periods are swapped.
+pub spec fn ExactFigures.turned(self) -> ExactFigures {
+  ExactFigures {
+    before: @after,
+    after: @before,
+    volume: @volume.negated(),
+    mix: @mix.negated(),
+    price: @price.negated(),
+    new: @lost.negated(),
+    lost: @new.negated(),
+    other: @other.negated(),
+  }
+}
+
 pub spec fn exact_total(lines: [Figures]) -> ExactFigures {
   ExactFigures {
     before: exact_sum(lines.map(line => line.before)),

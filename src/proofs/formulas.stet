@@ -104,3 +104,45 @@ proof fn quantity_and_price_make_the_movement(trade: Trade) {
   (before, after) = (quantities.before.times(prices.before), quantities.after.times(prices.after))
   same_difference(both, after, before, trade.after.amount, trade.before.amount)
 }
+
+// Why swapping the periods turns each effect. Every one is a single shift, times some means.
+
+spec fn Trade.swapped(self) -> Trade { Trade { before: @after, after: @before } }
+
+proof fn what_continues(before: [Row], after: [Row]) {
+  claim every name: Text {
+    continuing_names(before, after).has(name) == trade_of([name], before, after).continues()
+  }
+
+  prove every name: Text {
+    continuing_names(before, after).has(name) == trade_of([name], before, after).continues()
+  } by {
+    nothing_is_sold_without_rows(before, name)
+  }
+}
+
+pub proof fn swapping_turns_the_figures(name: Text, before: [Row], after: [Row]) {
+  claim figures_for(name, after, before) == figures_for(name, before, after).turned()
+
+  what_continues(before, after)
+  what_continues(after, before)
+  names_are_a_set(before, continuing_names(before, after), continuing_names(after, before))
+  names_are_a_set(after, continuing_names(before, after), continuing_names(after, before))
+  swapping_turns_the_effects(trade_of([name], before, after), overall_trade(before, after))
+}
+
+proof fn swapping_turns_the_effects(trade: Trade, overall: Trade) {
+  claim trade.swapped().figures(overall.swapped()) == trade.figures(overall).turned()
+
+  (back, all_back) = (trade.swapped(), overall.swapped())
+  a_shift_turns(trade.quantities(), trade.prices())
+  a_shift_turns(trade.prices(), trade.quantities())
+  a_shift_turns(overall.quantities(), trade.weights(overall))
+  prove back.lead(all_back) == trade.lead(overall)
+  prove back.mix_effect(all_back) == trade.mix_effect(overall).negated()
+}
+
+proof fn a_shift_turns(held: Pair, shifted: Pair) {
+  claim held.after.mean(held.before).times(shifted.before.minus(shifted.after))
+    == held.mean().times(shifted.shift()).negated()
+}

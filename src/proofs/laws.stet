@@ -71,3 +71,8 @@ proof fn growth_is_the_movement(
   same_is_transitive(percent, growth.exact_percent(), moved)
   same_is_transitive(points, moved, percent)
 }
+
+proof fn same_lines_turned(a: ExactFigures, b: ExactFigures) {
+  require a.same(b)
+  claim b.turned().same(a.turned())
+}
