@@ -8,8 +8,9 @@ import ./percentages {
 }
 import ./src/change { combined_factor }
 import ./src/figures { exact_total, movements_add, same_lines }
-import ./src/formulas { figures_for, swapping_turns_the_figures }
+import ./src/formulas { alike_rows_give_the_same_figures, figures_for, swapping_turns_the_figures }
 import ./src/fraction { exact_sum }
+import ./src/ledger { add_up_alike, added_up, appears, order_is_ignored, splitting_is_ignored }
 import ./src/rational {
   exact, ratios_cancel, same_difference, same_is_transitive, same_product, same_quotient, same_sum,
 }
@@ -230,6 +231,51 @@ pub fn swapping_the_periods_turns_each_effect(before: [Row], after: [Row], name:
   proof same_lines_turned(there.value(), figures_for(name, before, after))
   proof same_lines(back.value(), figures_for(name, after, before), turned.value())
   back == turned
+}
+
+// With the two lemmas below it, this says that splitting or reordering rows alters no figure.
+pub fn only_each_products_sums_matter(
+  before: [Row],
+  after: [Row],
+  other_before: [Row],
+  other_after: [Row],
+  name: Text,
+) -> Bool {
+  proved require add_up_alike(before, other_before), add_up_alike(after, other_after)
+  claim result
+
+  (one, other) = (Bridge(before, after), Bridge(other_before, other_after))
+  a = one.products.get(name) else return not other.products.has(name)
+  b = other.products.get(name) else return false
+
+  spec expected = figures_for(name, other_before, other_after)
+  proof alike_rows_give_the_same_figures(name, before, after, other_before, other_after)
+  proof same_lines(a.value(), figures_for(name, before, after), expected)
+  proof same_lines(a.value(), expected, b.value())
+  a == b
+}
+
+pub proof fn reordered_rows_add_up_alike(a: [Row], b: [Row]) {
+  require is_permutation(a, b)
+  claim add_up_alike(a, b)
+
+  prove every name: Text { added_up(a, [name]).same(added_up(b, [name])) } by {
+    order_is_ignored(a, b, [name])
+  }
+}
+
+pub proof fn split_rows_add_up_alike(early: [Row], row: Row, pieces: [Row], late: [Row]) {
+  spec split = early + pieces + late
+  spec whole = early + [row] + late
+
+  require pieces.size > 0, every piece in pieces { piece.name == row.name }
+  require added_up(pieces, [row.name]).same(added_up([row], [row.name]))
+
+  claim add_up_alike(split, whole)
+
+  prove every name: Text { added_up(split, [name]).same(added_up(whole, [name])) } by {
+    splitting_is_ignored(early, row, pieces, late, name)
+  }
 }
 
 // The laws below pick each period by its position in the series' readings.

@@ -2,7 +2,10 @@
 part proofs/formulas
 
 import ./figures { ExactFigures }
-import ./ledger { ExactSales, Row, added_up, names_are_a_set, nothing_is_sold_without_rows }
+import ./ledger {
+  ExactSales, Row, add_up_alike, added_up, alike_for_any_names, names_are_a_set,
+  nothing_is_sold_without_rows, sold_apart_is_sold_together,
+}
 import ./means { Pair, product_rule, same_mean_times_shift }
 import ./rational {
   Rational, exact, same_difference, same_is_transitive, same_mean, same_product, same_quotient,

@@ -115,3 +115,10 @@ pub spec fn has_product(products: [Product], name: Text) -> Bool {
 pub spec fn Product.is_from(self, before: [Row], after: [Row]) -> Bool {
   @before.value().same(added_up(before, [@name])) and @after.value().same(added_up(after, [@name]))
 }
+
+// Whether two lists have the same products, and each one's rows add up to the same.
+pub spec fn add_up_alike(a: [Row], b: [Row]) -> Bool {
+  every name: Text {
+    appears(name, a) == appears(name, b) and added_up(a, [name]).same(added_up(b, [name]))
+  }
+}

@@ -146,3 +146,42 @@ proof fn a_shift_turns(held: Pair, shifted: Pair) {
   claim held.after.mean(held.before).times(shifted.before.minus(shifted.after))
     == held.mean().times(shifted.shift()).negated()
 }
+
+// Why only the sums of each product's rows matter.
+pub proof fn alike_rows_give_the_same_figures(
+  name: Text,
+  before: [Row],
+  after: [Row],
+  other_before: [Row],
+  other_after: [Row],
+) {
+  require add_up_alike(before, other_before), add_up_alike(after, other_after)
+  claim figures_for(name, before, after).same(figures_for(name, other_before, other_after))
+
+  (names, other_names) =
+    (continuing_names(before, after), continuing_names(other_before, other_after))
+  what_continues(before, after)
+  what_continues(other_before, other_after)
+  prove every each: Text { names.has(each) == other_names.has(each) } by {
+    same_standing(trade_of([each], before, after), trade_of([each], other_before, other_after))
+  }
+
+  names_are_a_set(other_before, names, other_names)
+  names_are_a_set(other_after, names, other_names)
+  alike_for_any_names(before, other_before, names)
+  alike_for_any_names(after, other_after, names)
+
+  mine = trade_of([name], before, after)
+  if mine.continues() {
+    prove names.has(name)
+    sold_apart_is_sold_together(before, names)
+    sold_apart_is_sold_together(after, names)
+  }
+
+  same_figures(
+    mine,
+    overall_trade(before, after),
+    trade_of([name], other_before, other_after),
+    overall_trade(other_before, other_after),
+  )
+}

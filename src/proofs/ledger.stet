@@ -49,7 +49,8 @@ proof fn same_sales_sum(a: ExactSales, b: ExactSales, x: ExactSales, y: ExactSal
 }
 
 pub proof fn nothing_is_sold_without_rows(rows: [Row], name: Text) {
-  claim appears(name, rows) or added_up(rows, [name]).quantity == exact(0)
+  claim appears(name, rows)
+    or added_up(rows, [name]) == ExactSales { quantity: exact(0), amount: exact(0) }
 
   if rows.size > 0 { nothing_is_sold_without_rows(rows[..rows.size - 1], name) }
 }
@@ -102,5 +103,107 @@ pub proof fn pooling_is_adding_up(rows: [Row], names: [Text], sales: [Sales]) {
       added_up(rows, names[..last]),
       added_up(rows, [names[last]]),
     )
+  }
+}
+
+// Why it makes no difference how the rows are split or ordered.
+
+pub proof fn alike_for_any_names(a: [Row], b: [Row], names: [Text]) {
+  require every name in names { added_up(a, [name]).same(added_up(b, [name])) }
+  claim added_up(a, names).same(added_up(b, names))
+
+  if names.last() is some(last) {
+    earlier = names[..names.size - 1]
+    alike_for_any_names(a, b, earlier)
+    prove earlier + [last] == names
+    if earlier.has(last) {
+      names_are_a_set(a, names, earlier)
+      names_are_a_set(b, names, earlier)
+    } else {
+      one_more_name(a, earlier, last)
+      one_more_name(b, earlier, last)
+      same_sales_sum(
+        added_up(a, earlier),
+        added_up(a, [last]),
+        added_up(b, earlier),
+        added_up(b, [last]),
+      )
+    }
+  } else {
+    no_names(a)
+    no_names(b)
+  }
+}
+
+proof fn joined_rows_add(a: [Row], b: [Row], names: [Text]) {
+  claim added_up(a + b, names) == added_up(a, names).plus(added_up(b, names))
+
+  if b.last() is some(last) {
+    earlier = b[..b.size - 1]
+    joined_rows_add(a, earlier, names)
+    prove identical((a + b)[..a.size + b.size - 1], a + earlier)
+    addition_has_no_order(added_up(a, names), added_up(earlier, names), last.sales())
+  }
+}
+
+proof fn the_middle_can_go_last(a: [Row], middle: [Row], b: [Row], names: [Text]) {
+  claim added_up(a + middle + b, names) == added_up(a + b, names).plus(added_up(middle, names))
+
+  joined_rows_add(a + middle, b, names)
+  joined_rows_add(a, middle, names)
+  joined_rows_add(a, b, names)
+  addition_has_no_order(added_up(a, names), added_up(middle, names), added_up(b, names))
+}
+
+pub proof fn order_is_ignored(a: [Row], b: [Row], names: [Text]) {
+  require is_permutation(a, b)
+  claim added_up(a, names) == added_up(b, names)
+  decreases a.size
+
+  permutation_size(a, b)
+  if a.last() is some(last) {
+    earlier = a[..a.size - 1]
+    permutation_count_of(a, b, last)
+    if b.find_where(row => identical(row, last)) is some(at) {
+      rest = b[..at] + b[at + 1..]
+      prove identical(b, b[..at] + [last] + b[at + 1..])
+      prove identical(a, earlier + [last])
+      prove every row in earlier + rest { earlier.count_of(row) == rest.count_of(row) } by {
+        permutation_count_of(a, b, row)
+      }
+
+      order_is_ignored(earlier, rest, names)
+      the_middle_can_go_last(b[..at], [last], b[at + 1..], names)
+      joined_rows_add(earlier, [last], names)
+    }
+  }
+}
+
+pub proof fn splitting_is_ignored(early: [Row], row: Row, pieces: [Row], late: [Row], name: Text) {
+  require every piece in pieces { piece.name == row.name }
+  require added_up(pieces, [row.name]).same(added_up([row], [row.name]))
+  claim added_up(early + pieces + late, [name]).same(added_up(early + [row] + late, [name]))
+
+  the_middle_can_go_last(early, pieces, late, [name])
+  the_middle_can_go_last(early, [row], late, [name])
+  nothing_is_sold_without_rows(pieces, name)
+  nothing_is_sold_without_rows([row], name)
+  rest = added_up(early + late, [name])
+  same_sales_sum(rest, added_up(pieces, [name]), rest, added_up([row], [name]))
+}
+
+pub proof fn sold_apart_is_sold_together(rows: [Row], names: [Text]) {
+  require names.size > 0, every name in names { added_up(rows, [name]).quantity.top > 0 }
+  claim added_up(rows, names).quantity.top > 0
+
+  (earlier, last) = (names[..names.size - 1], names[names.size - 1])
+  prove earlier + [last] == names
+  if earlier.size > 0 {
+    sold_apart_is_sold_together(rows, earlier)
+    if earlier.has(last) {
+      names_are_a_set(rows, names, earlier)
+    } else {
+      one_more_name(rows, earlier, last)
+    }
   }
 }
