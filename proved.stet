@@ -10,7 +10,7 @@ import ./src/change { combined_factor }
 import ./src/figures { exact_total, movements_add, same_lines }
 import ./src/formulas { alike_rows_give_the_same_figures, figures_for, swapping_turns_the_figures }
 import ./src/fraction { exact_sum }
-import ./src/ledger { add_up_alike, added_up, appears, order_is_ignored, splitting_is_ignored }
+import ./src/ledger { add_up_alike, added_up, order_is_ignored, splitting_is_ignored }
 import ./src/rational {
   exact, ratios_cancel, same_difference, same_is_transitive, same_product, same_quotient, same_sum,
 }
@@ -151,7 +151,6 @@ pub fn the_effects_contribute_the_growth(bridge: Bridge) -> Bool {
     total.lost,
     total.other,
   ]
-  prove exact_sum(effects) == total.value().effects() by { unfold exact_sum(effects) 7 }
   contribute_the_growth(bridge, effects)
 }
 

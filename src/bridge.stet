@@ -11,7 +11,7 @@ import ./formulas {
 import ./fraction { Fraction }
 import ./ledger {
   Product, Row, Sales, appears, exact_pool, has_product, list_products, names_are_a_set,
-  nothing_is_sold_without_rows, pooling_is_adding_up, same_sales,
+  nothing_is_sold_without_rows, pooling_is_adding_up,
 }
 import ./means { mean_times_shift, midpoint, pair, same_mean_times_shift }
 import ./points { Points }

@@ -7,10 +7,7 @@ import ./ledger {
   nothing_is_sold_without_rows, sold_apart_is_sold_together,
 }
 import ./means { Pair, product_rule, same_mean_times_shift }
-import ./rational {
-  Rational, exact, same_difference, same_is_transitive, same_mean, same_product, same_quotient,
-  same_sum,
-}
+import ./rational { Rational, exact, same_difference, same_is_transitive, same_mean, same_product }
 
 // One product, or several together, in the two periods.
 pub spec data Trade { before: ExactSales, after: ExactSales }

@@ -3,7 +3,7 @@ part sums
 
 import big { Integer }
 import decimal
-import ./rational { Rational, exact, same_is_transitive, same_sum }
+import ./rational { Rational, exact, same_sum }
 
 // It's kept in lowest terms so that it stays small, but no answer depends on that.
 pub type Fraction { numerator: Integer, denominator: Integer }

@@ -3,7 +3,7 @@ part proofs/ledger
 
 import ./amount { Amount }
 import ./fraction { Fraction, exact_sum, sum }
-import ./rational { Rational, exact, same_is_transitive, same_sum }
+import ./rational { Rational, exact }
 
 // A product's name, a quantity, and the amount for that whole quantity. Either number may be zero
 // or negative, as with a fee, a return or a loss.

@@ -1,6 +1,6 @@
 // Splits the change in a multiplication between its two factors, with nothing left over.
 import ./fraction { Fraction }
-import ./rational { Rational, same_difference, same_mean, same_product }
+import ./rational { Rational, same_product }
 
 // Returns what a product gains when one factor shifts, while the other is held at its mean.
 pub fn mean_times_shift(
@@ -67,7 +67,5 @@ pub proof fn same_mean_times_shift(gain: Rational, a: Pair, b: Pair, x: Pair, y:
   require gain.same(a.mean().times(b.shift())), a.same(x), b.same(y)
   claim gain.same(x.mean().times(y.shift()))
 
-  same_mean(a.mean(), a.before, a.after, x.before, x.after)
-  same_difference(b.shift(), b.after, b.before, y.after, y.before)
   same_product(gain, a.mean(), b.shift(), x.mean(), y.shift())
 }

@@ -12,13 +12,10 @@ pub fn sum(terms: [Fraction], batch_size: BatchSize = 64) -> Fraction {
 
   (top, bottom) = sum_without_canceling(terms, batch_size)
   common = bottom.gcd(top)
-  total = Fraction {
+  Fraction {
     numerator: divide_exactly(top, common),
     denominator: divide_exactly(bottom.whole, common),
   }
-
-  proof same_is_transitive(total.value(), ratio(top, bottom), exact_sum(terms))
-  total
 }
 
 pub spec fn exact_sum(terms: [Fraction]) -> Rational {
@@ -76,8 +73,6 @@ fn Factored.gcd(self, n: Integer) -> Integer {
 
   var common = Integer.from_int(1)
   for factor in @factors {
-    invariant common.value() >= 0
-
     found = factor.gcd(rest)
     rest = divide_exactly(rest, found)
     common = common.mul(found)

@@ -43,8 +43,6 @@ proof fn continuing_make_the_overall(
   names = continuing.map(product => product.name)
   prove every product in ledger {
     product.continues() == trade_of([product.name], before, after).continues()
-  } by {
-    same_standing(trade(product.before, product.after), trade_of([product.name], before, after))
   }
 
   prove every name: Text { names.has(name) == continuing_names(before, after).has(name) } by {
@@ -55,10 +53,6 @@ proof fn continuing_make_the_overall(
   names_are_a_set(after, names, continuing_names(before, after))
   pooling_is_adding_up(before, names, continuing.map(product => product.before))
   pooling_is_adding_up(after, names, continuing.map(product => product.after))
-  if overall is some(all) {
-    same_sales(all.before.value(), pooled(continuing).before, overall_trade(before, after).before)
-    same_sales(all.after.value(), pooled(continuing).after, overall_trade(before, after).after)
-  }
 }
 
 proof fn figures_follow_from_the_rows(

@@ -5,6 +5,7 @@ pub proof fn same_lines(a: ExactFigures, b: ExactFigures, c: ExactFigures) {
   require a.same(b), b.same(c)
   claim a.same(c)
 
+  // Column by column.
   same_is_transitive(a.before, b.before, c.before)
   same_is_transitive(a.after, b.after, c.after)
   same_is_transitive(a.volume, b.volume, c.volume)
@@ -23,6 +24,8 @@ proof fn same_effects(a: ExactFigures, b: ExactFigures) {
   (a3, b3) = (a2.plus(a.price), b2.plus(b.price))
   (a4, b4) = (a3.plus(a.new), b3.plus(b.new))
   (a5, b5) = (a4.plus(a.lost), b4.plus(b.lost))
+
+  // One effect at a time.
   same_sum(a2, a.volume, a.mix, b.volume, b.mix)
   same_sum(a3, a2, a.price, b2, b.price)
   same_sum(a4, a3, a.new, b3, b.new)
@@ -64,7 +67,6 @@ proof fn two_lines_add_up(a: ExactFigures, b: ExactFigures) {
   regroup(a3, b3, a.new, b.new)
   regroup(a4, b4, a.lost, b.lost)
   regroup(a4.plus(a.lost), b4.plus(b.lost), a.other, b.other)
-  prove a.plus(b).effects() == a.effects().plus(b.effects())
   prove a.plus(b).movement() == a.movement().plus(b.movement())
 
   same_sum(a.effects().plus(b.effects()), a.effects(), b.effects(), a.movement(), b.movement())
@@ -98,7 +100,6 @@ pub proof fn the_total_adds_up(lines: [Figures]) {
     one_more_line(lines, line => line.new)
     one_more_line(lines, line => line.lost)
     one_more_line(lines, line => line.other)
-    prove exact_total(lines) == exact_total(earlier).plus(last.value())
     two_lines_add_up(exact_total(earlier), last.value())
   }
 }

@@ -8,8 +8,6 @@ pub proof fn same_figures(a: Trade, a_overall: Trade, b: Trade, b_overall: Trade
   claim a.figures(a_overall).same(b.figures(b_overall))
 
   same_standing(a, b)
-  movement = a.after.amount.minus(a.before.amount)
-  same_difference(movement, a.after.amount, a.before.amount, b.after.amount, b.before.amount)
   if a.continues() {
     same_prices(a, b)
     same_mix(a, a_overall, b, b_overall)
@@ -160,6 +158,8 @@ pub proof fn alike_rows_give_the_same_figures(
 
   (names, other_names) =
     (continuing_names(before, after), continuing_names(other_before, other_after))
+
+  // The same products continue in both.
   what_continues(before, after)
   what_continues(other_before, other_after)
   prove every each: Text { names.has(each) == other_names.has(each) } by {

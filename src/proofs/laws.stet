@@ -68,8 +68,6 @@ proof fn growth_is_the_movement(
     line.before,
   )
   prove growth.exact_percent().same(moved)
-  same_is_transitive(percent, growth.exact_percent(), moved)
-  same_is_transitive(points, moved, percent)
 }
 
 proof fn same_lines_turned(a: ExactFigures, b: ExactFigures) {

@@ -32,20 +32,9 @@ proof fn groups_add_up(rows: [Row], groups: Map<Text, List<Row>>) {
   }
 }
 
-pub proof fn same_sales(a: ExactSales, b: ExactSales, c: ExactSales) {
-  require a.same(b), b.same(c)
-  claim a.same(c)
-
-  same_is_transitive(a.quantity, b.quantity, c.quantity)
-  same_is_transitive(a.amount, b.amount, c.amount)
-}
-
 proof fn same_sales_sum(a: ExactSales, b: ExactSales, x: ExactSales, y: ExactSales) {
   require a.same(x), b.same(y)
   claim a.plus(b).same(x.plus(y))
-
-  same_sum(a.plus(b).quantity, a.quantity, b.quantity, x.quantity, y.quantity)
-  same_sum(a.plus(b).amount, a.amount, b.amount, x.amount, y.amount)
 }
 
 pub proof fn nothing_is_sold_without_rows(rows: [Row], name: Text) {
@@ -115,8 +104,8 @@ pub proof fn alike_for_any_names(a: [Row], b: [Row], names: [Text]) {
   if names.last() is some(last) {
     earlier = names[..names.size - 1]
     alike_for_any_names(a, b, earlier)
-    prove earlier + [last] == names
     if earlier.has(last) {
+      // A name that's repeated adds nothing to either list.
       names_are_a_set(a, names, earlier)
       names_are_a_set(b, names, earlier)
     } else {
@@ -141,7 +130,6 @@ proof fn joined_rows_add(a: [Row], b: [Row], names: [Text]) {
   if b.last() is some(last) {
     earlier = b[..b.size - 1]
     joined_rows_add(a, earlier, names)
-    prove identical((a + b)[..a.size + b.size - 1], a + earlier)
     addition_has_no_order(added_up(a, names), added_up(earlier, names), last.sales())
   }
 }
@@ -150,8 +138,6 @@ proof fn the_middle_can_go_last(a: [Row], middle: [Row], b: [Row], names: [Text]
   claim added_up(a + middle + b, names) == added_up(a + b, names).plus(added_up(middle, names))
 
   joined_rows_add(a + middle, b, names)
-  joined_rows_add(a, middle, names)
-  joined_rows_add(a, b, names)
   addition_has_no_order(added_up(a, names), added_up(middle, names), added_up(b, names))
 }
 
@@ -160,18 +146,10 @@ pub proof fn order_is_ignored(a: [Row], b: [Row], names: [Text]) {
   claim added_up(a, names) == added_up(b, names)
   decreases a.size
 
-  permutation_size(a, b)
   if a.last() is some(last) {
     earlier = a[..a.size - 1]
-    permutation_count_of(a, b, last)
     if b.find_where(row => identical(row, last)) is some(at) {
       rest = b[..at] + b[at + 1..]
-      prove identical(b, b[..at] + [last] + b[at + 1..])
-      prove identical(a, earlier + [last])
-      prove every row in earlier + rest { earlier.count_of(row) == rest.count_of(row) } by {
-        permutation_count_of(a, b, row)
-      }
-
       order_is_ignored(earlier, rest, names)
       the_middle_can_go_last(b[..at], [last], b[at + 1..], names)
       joined_rows_add(earlier, [last], names)
@@ -184,10 +162,10 @@ pub proof fn splitting_is_ignored(early: [Row], row: Row, pieces: [Row], late: [
   require added_up(pieces, [row.name]).same(added_up([row], [row.name]))
   claim added_up(early + pieces + late, [name]).same(added_up(early + [row] + late, [name]))
 
+  // Both sums are those of the other rows, plus the row or its pieces.
   the_middle_can_go_last(early, pieces, late, [name])
   the_middle_can_go_last(early, [row], late, [name])
   nothing_is_sold_without_rows(pieces, name)
-  nothing_is_sold_without_rows([row], name)
   rest = added_up(early + late, [name])
   same_sales_sum(rest, added_up(pieces, [name]), rest, added_up([row], [name]))
 }
@@ -197,7 +175,6 @@ pub proof fn sold_apart_is_sold_together(rows: [Row], names: [Text]) {
   claim added_up(rows, names).quantity.top > 0
 
   (earlier, last) = (names[..names.size - 1], names[names.size - 1])
-  prove earlier + [last] == names
   if earlier.size > 0 {
     sold_apart_is_sold_together(rows, earlier)
     if earlier.has(last) {
