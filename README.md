@@ -41,7 +41,8 @@ fn main() {
 }
 ```
 
-demo/main.stet is a longer program that uses it.
+demo/main.stet is a longer program that uses it. To see why revenue or a margin moved, use a
+[bridge](#how-a-total-is-split).
 
 ## The types
 | Type | Make one | Use it |
@@ -51,9 +52,11 @@ demo/main.stet is a longer program that uses it.
 | `Change` | `Change.between(before, after)`, `Change.from_percent(amount)`, `Change.chain(changes)`, `Change.unchanged()` | `factor`, `percent()`, `then(next)`, `reversed()`, `apply(base)` |
 | `IndexSeries<Period>` | `IndexSeries(levels)` | `readings`, `level(period)`, `change(from, to)`, `rebased(base)`, `spliced(newer, link)`, `add(period, level)`, `add_change(period, change)` |
 | `Breakdown` | `Breakdown(groups)` | `before`, `after`, `movement()`, `within`, `mix`, and `drivers`, which has each group's two effects |
+| `Bridge` | `Bridge(before, after)`, from two lists of `Row(name, quantity, amount)` | `total`, `products`, which maps each name to its `Figures`, and `contribution(amount)` |
+| `Figures` | A bridge has them | `before`, `after`, `movement()`, `growth()`, `volume`, `mix`, `price`, `new`, `lost`, `other` |
 | `Fraction` | `Fraction(1, 3)`, `Fraction.parse("12.5")`, `Fraction.from_float(x)` | `to_fixed(places)`, `to_float()`, `terms()`, and arithmetic |
 
-- An amount is an Int, a Decimal or a Fraction. Convert other integers with `Int(n)`.
+- An amount or a quantity is an Int, a Decimal or a Fraction. Convert other integers with `Int(n)`.
 - Shares, points and changes have `compare(other)` and `format(places, rounding)`. They print with
   one decimal, and ties round away from zero. Each is rounded by itself, so printed effects may not
   add up in the last digit, though the exact ones do.
@@ -93,9 +96,17 @@ of all the changes before it. With 10,000 two-decimal changes it needs about 130
 second to build or rebase. With all of a float's digits it needs five times as much of both, and
 twice the changes need four times as much.
 
-## How a movement is split
-A breakdown is of an overall share, and not of a sum of money. It uses Kitagawa's method, which
-leaves no third "interaction" term.
+A bridge of 100,000 products, with 500,000 rows in each period, whole quantities and amounts in
+cents, takes about 4 s if a row's quantity is up to a million, and 25 s if it's as large as an Int
+holds. It needs about 720 MB, with its rows. An unoptimized build is about three times slower.
+The total's volume, mix and price are then very long. They're quick to print, compare or turn into
+contributions, but adding the three together takes about 1 s, or 17 s with quantities of up to 10^12.
+Fractions with many unrelated denominators make every product's mix long too, so 2,000 products with
+such quantities take about 40 s. Decimals don't have that cost.
+
+## How a share's movement is split
+A breakdown is of an overall share. It uses Kitagawa's method, which leaves no third "interaction"
+term.
 
 A group's weight is its proportion of all members. Each mean is over the two periods.
 
@@ -103,6 +114,88 @@ A group's weight is its proportion of all members. Each mean is over the two per
     mix    = change in its weight × (its mean percentage − the mean overall percentage)
 
 A group that's in only one period counts as mix, and has no within effect.
+
+## How a total is split
+A bridge says why a total, such as revenue or a margin, moved. It takes a ledger's rows for two
+periods. A row has a product's name, a quantity, and the amount for that whole quantity. Either number
+may be zero or negative, no rows are refused, and either list may be empty.
+
+```stet
+import local/percentages { Bridge, Row }
+
+type Usd = Decimal(2)
+
+fn main() {
+  march = [
+    Row("basic", 500, Usd(4_995.00)),
+    Row("premium", 500, Usd(14_995.00)),
+    Row("delivery", 0, Usd(1_010.50)),
+  ]
+
+  april = [
+    Row("basic", 920, Usd(10_110.80)),
+    Row("basic", -20, Usd(-219.80)),  // These were returned.
+    Row("premium", 300, Usd(9_297.00)),
+    Row("deluxe", 15, Usd(1_799.85)),
+    Row("delivery", 0, Usd(1_272.75)),
+  ]
+
+  bridge = Bridge(march, april)
+  total = bridge.total
+  Console.print("Revenue went from ${total.before.to_fixed(2)} to ${total.after.to_fixed(2)}.")
+  Console.print("It grew {total.growth()}, and price gave {bridge.contribution(total.price)}.")
+  Console.print("Volume was {total.volume.to_fixed(2)}, and mix {total.mix.to_fixed(2)}.")
+
+  for name, product in bridge.products {
+    moved = product.movement()
+    growth = "{product.growth()}" catch _ { "n/a" }
+    Console.print("{name}: {moved.to_fixed(2)}, {bridge.contribution(moved)}, own growth {growth}")
+  }
+}
+```
+
+```text
+Revenue went from $21000.50 to $22260.60.
+It grew +6.0%, and price gave +5.2 pp.
+Volume was 3598.00, and mix -5500.00.
+basic: 4896.00, +23.3 pp, own growth +98.0%
+premium: -5698.00, -27.1 pp, own growth -38.0%
+delivery: 262.25, +1.2 pp, own growth +26.0%
+deluxe: 1799.85, +8.6 pp, own growth n/a
+```
+
+In each period, rows with exactly the same name are added together, and a product with no rows has
+zero of both. Products come in the order that they first appear, reading the before list first. A
+product's movement is its amount after minus its amount before. It's sold in a period if its added-up
+quantity is above zero.
+
+| It's sold | Its movement is |
+|-|-|
+| Only after | all `new` |
+| Only before | all `lost` |
+| In neither period, like the delivery fee above | all `other` |
+| In both, so it's a continuing product | split into `volume`, `mix` and `price` |
+
+A product's price is its amount over its quantity. The overall quantity, and the overall price
+(added-up amount over overall quantity), count continuing products alone. A product's weight is its
+proportion of the overall quantity. Each mean is the plain mean of the two periods.
+
+    price  = its mean quantity × change in its price
+    mix    = mean overall quantity × change in its weight × (its mean price − mean overall price)
+    volume = change in its quantity × its mean price − its mix
+
+**Volume and mix only mean something when the quantities share a unit,** since they add up the
+quantities of different products. If you count one product in kilos and another in crates, convert
+them first.
+
+The effects are exact plain amounts, and the total's are the sums of the products'. `growth()` is a
+`Change`, for the total or for a product. `bridge.contribution(amount)` is the `Points` that an effect
+or a movement gave to the total's growth:
+
+    contribution = 100 × the amount ÷ the total before
+
+Growth from a zero or negative amount is refused with a `BaseError`. So is every contribution, even
+of nothing, if the total before is zero or negative. The bridge still gives all of its amounts.
 
 ## What's proved
 Changes:
@@ -122,6 +215,18 @@ Shares and breakdowns:
 - Each group gets one driver, in order and under its name, with exactly the effects in the formulas
   above. The drivers add up to the totals, and a group's within effect goes the way that its own
   percentage did.
+
+Bridges:
+- A bridge has one product for each name in its rows, and no others. Each has exactly the amounts and
+  effects that the rules above give for those rows.
+- Each product's effects make its movement, and so do the total's. Each of the total's figures is the
+  sum of the products'.
+- Growth and a contribution are refused exactly when their base is zero or negative, and with the
+  right reason. Otherwise they're exact, and the contributions, by product or by effect, add up to the
+  total's growth.
+- Swapping the periods only turns the signs of each product's effects, with new and lost trading
+  places. Splitting a row or reordering the rows alters no product's figures. That the same goes for
+  the total is only tested.
 
 Index series:
 - A series is built exactly when its periods rise, and gives back the levels that it was given.
@@ -149,18 +254,20 @@ Numbers:
 - They end at the exact number. Its text and its float are only tested.
 
 ## What's checked at run time
-- The greatest common divisors that keep fractions small come from a library. They're checked on
-  every call, with a panic if one doesn't divide its numbers.
+- The greatest common divisors that keep fractions small aren't proved. They're checked on every
+  call, with a panic if one doesn't divide its numbers.
 - `Fraction(n, d)` and `Fraction.over` panic if the divisor isn't positive.
 
 ## What's only tested
-- That a program doesn't compile if it adds shares or changes, or passes one kind of percentage for
-  another. The types keep that rule. test/kinds.tests checks that each place takes just its own kind,
-  and fails if `Share`, `Points` or `Change` gains a method, a trait or a writable field. It doesn't
-  compile a misuse, so it takes Stet's rules for records as given.
+- That a program doesn't compile if it adds shares or changes, passes one kind of percentage for
+  another, or puts one in a row. The types keep that rule. test/kinds.tests checks that each place
+  takes just its own kind, and fails if `Share`, `Points` or `Change` gains a method, a trait or a
+  writable field. It doesn't compile a misuse, so it takes Stet's rules for records as given.
 - Printing and rounding, reading text, converting floats, and that fractions are in lowest terms.
 - The wording of each refusal, and the period that it names.
-- That the formulas are the right split, against a model in floats.
+- That a breakdown's formulas are the right split, against a model in floats.
+- The order of a bridge's products, and that the example of a bridge prints what's shown.
 - That a period with a NaN in it is refused.
 - That large inputs finish (test/large.stet), and that rebasing, splicing, chains and breakdowns keep
-  pace with plainer jobs of their size (test/pace.stet). No test holds them to the figures above.
+  pace with plainer jobs of their size (test/pace.stet). slow/bridge.stet does the same for a bridge
+  of huge quantities, and is run by hand. No test holds them to the figures above.
