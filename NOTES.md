@@ -18,6 +18,12 @@ None.
     total's, and the contributions, by product or by effect, make the total's growth.
 11. Swapping a bridge's two periods only turns each effect's sign, with new and lost trading places.
 12. Splitting a row into several, or reordering the rows, alters no figure.
+13. Rounding never alters an amount before or after, or a product's effect that's already a whole
+    number of cents.
+14. Rounding a rounded bridge again, to as many places or more, changes nothing.
+
+A rounded bridge is a bridge like any other, so rules 10 to 12 hold of it too. They come before an
+effect's being the nearest cent.
 
 ## Other rules
 - `==` on shares compares their counts, so 1 of 2 isn't 50 of 100. `compare` goes by percentage.
@@ -31,6 +37,8 @@ None.
   be empty.
 - A product whose rows cancel out is still listed, with zeros.
 - `==` on bridges compares the figures under each name, and ignores the products' order.
+- Rounding a rounded bridge to fewer places starts from its rounded effects, so the answer may differ
+  from rounding the exact bridge.
 - `Fraction.from_float` takes the number that an F64 prints as, so 0.1 is exactly 1/10. An F32 is
   widened first, so its 0.1 is 0.10000000149011612. `Fraction.parse("{x}")` avoids that.
 - `Fraction.parse` returns none beyond 5,000 digits, unless it's given a larger `max_digits`.
