@@ -13,6 +13,7 @@ import ./src/fraction
 import ./src/ledger
 import ./src/points
 import ./src/rational
+import ./src/rounding
 import ./src/series
 import ./src/share
 
@@ -41,6 +42,7 @@ pub type Driver = breakdown.Driver
 pub type Bridge = bridge.Bridge
 pub type Row = ledger.Row
 pub type Figures = figures.Figures
+pub type RoundingError = rounding.RoundingError
 
 // Exact numbers, and the trait for what converts to one: an Int, a Decimal or a Fraction.
 pub type Fraction = fraction.Fraction

@@ -8,7 +8,7 @@ import ./formulas {
   Trade, continuing_names, figures_for, overall_trade, same_figures, same_standing,
   the_formulas_add_up, trade_of,
 }
-import ./fraction { Fraction }
+import ./fraction { Fraction, power_of_ten }
 import ./ledger {
   Product, Row, Sales, appears, exact_pool, has_product, list_products, names_are_a_set,
   nothing_is_sold_without_rows, pooling_is_adding_up,
@@ -16,6 +16,7 @@ import ./ledger {
 import ./means { mean_times_shift, midpoint, pair, same_mean_times_shift }
 import ./points { Points }
 import ./rational { exact, same_difference, same_mean, same_product, same_quotient }
+import ./rounding { RoundingError, is_whole_cents, round_effects }
 
 pub type Bridge {
   // Each product's figures under its name, in the order that the names first appear.
@@ -53,6 +54,10 @@ pub fn Bridge.new(before: [Row], after: [Row]) -> Bridge {
     products[product.name] = line
   }
 
+  with_total(products)
+}
+
+fn with_total(take products: Map<Text, Figures>) -> Bridge {
   lines = products.values()
   total = add_up(lines)
   proof the_total_adds_up(lines)
@@ -79,6 +84,23 @@ pub fn Bridge.contribution(self, amount: any Amount) -> Points fails BaseError {
   points = scaled.over(@total.before)
   proof same_quotient(points.value(), scaled.value(), base, hundredfold, base)
   Points(points)
+}
+
+// Returns a copy that still adds up, and whose effects have at most `places` decimals. Amounts are
+// never rounded, so it's refused if a product has one with more.
+pub fn Bridge.rounded(self, places: Size) -> Bridge fails RoundingError {
+  scale = power_of_ten(places)
+  var products = Map<Text, Figures>()
+  for name, line in @products {
+    if not (is_whole_cents(line.before, scale) and is_whole_cents(line.after, scale)) {
+      fail :amount_too_precise(name)
+    }
+
+    // Nothing is carried from one product to the next, or the rows' order would alter figures.
+    products[name] = round_effects(line, scale)
+  }
+
+  with_total(products)
 }
 
 // What a continuing product is measured against, which is all of them together.

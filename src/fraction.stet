@@ -135,13 +135,13 @@ pub fn Fraction.over(self, base: Fraction) -> Fraction {
   @times(Fraction { numerator: base.denominator, denominator: base.numerator })
 }
 
-fn power_of_ten(exponent: Size) -> Integer {
+pub fn power_of_ten(exponent: Size) -> Integer {
   claim result.value() > 0
 
   Integer.from_int(10).pow(exponent)
 }
 
-fn reduced(top: Integer, bottom: Integer) -> Fraction {
+pub fn reduced(top: Integer, bottom: Integer) -> Fraction {
   proved require bottom.value() > 0
   claim result.value().same(Rational { top: top.value(), bottom: bottom.value() })
 
