@@ -1,6 +1,6 @@
 // Every quantity is the denominator of a price, so huge ones make the total's effects far longer.
 // That only shows at full size, which is too slow for the gate. Run this after a change to
-// src/sums.stet, with `stet build slow/bridge.stet -o tmp/bridge && tmp/bridge`.
+// src/sums.stet or to rounding, with `stet build slow/bridge.stet -o tmp/bridge && tmp/bridge`.
 import percentages { Bridge, Fraction, Row }
 import random
 import /test/pace { keeps_pace, time_of }
@@ -18,4 +18,7 @@ fn main() {
   before = random_ledger(edit rng, Int.max_value())
   after = random_ledger(edit rng, Int.max_value())
   keeps_pace("a bridge of the largest whole quantities", yardstick, () => Bridge(before, after))
+
+  bridge = Bridge(before, after)
+  keeps_pace("rounding it to cents", yardstick, () => bridge.rounded(2))
 }

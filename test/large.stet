@@ -29,6 +29,12 @@ fn random_ledger(edit rng: random.Rng, first: Int) -> List<Row> {
   )
 }
 
+fn contributes_its_growth(bridge: Bridge) -> Bool {
+  total = bridge.total
+  effects = total.volume.plus(total.mix).plus(total.price).plus(total.new).plus(total.lost)
+  bridge.contribution(effects.plus(total.other)).amount == total.growth().percent()
+}
+
 fn main() {
   var rng = random.new(1), groups = List<Group>()
   for i in 0..10_000 {
@@ -64,11 +70,16 @@ fn main() {
   })
 
   (before, after) = (random_ledger(edit rng, 0), random_ledger(edit rng, 1_000))
+  var bridge = Bridge([], [])
   timed("a bridge of 100,000 products, with 500,000 rows in each period", () => {
     bridge = Bridge(before, after)
-    total = bridge.total
-    effects = total.volume.plus(total.mix).plus(total.price).plus(total.new).plus(total.lost)
-    bridge.products.size == 101_000
-      and bridge.contribution(effects.plus(total.other)).amount == total.growth().percent()
+    bridge.products.size == 101_000 and contributes_its_growth(bridge)
+  })
+
+  timed("that bridge rounded to cents, twice", () => {
+    rounded = bridge.rounded(2)
+    rounded.products.size == 101_000
+      and contributes_its_growth(rounded)
+      and rounded.rounded(2) == rounded
   })
 }
