@@ -16,7 +16,7 @@ import ./ledger {
 import ./means { mean_times_shift, midpoint, pair, same_mean_times_shift }
 import ./points { Points }
 import ./rational { exact, same_difference, same_mean, same_product, same_quotient }
-import ./rounding { RoundingError, is_whole_cents, round_effects }
+import ./rounding { RoundingError, has_whole_amounts, is_rounding, is_whole_cents, round_effects }
 
 pub type Bridge {
   // Each product's figures under its name, in the order that the names first appear.
@@ -27,6 +27,8 @@ pub type Bridge {
   claim every _, line in @products { line.value().adds_up() }
   claim @total.value().adds_up()
   claim @total.value().same(exact_total(@products.values()))
+  // Rounding relies on this to leave a product's new, lost and other alone.
+  claim every _, line in @products { line.value().is_all_or_nothing() }
 
 Bridge is Equal
 
@@ -48,6 +50,7 @@ pub fn Bridge.new(before: [Row], after: [Row]) -> Bridge {
     invariant every name: Text { products.has(name) == has_product(ledger[..at], name) }
     invariant every name, line in products { line.value().same(figures_for(name, before, after)) }
     invariant every _, line in products { line.value().adds_up() }
+    invariant every _, line in products { line.value().is_all_or_nothing() }
 
     line = figures_of(product, overall)
     proof figures_follow_from_the_rows(before, after, product, overall, line)
@@ -58,6 +61,10 @@ pub fn Bridge.new(before: [Row], after: [Row]) -> Bridge {
 }
 
 fn with_total(take products: Map<Text, Figures>) -> Bridge {
+  proved require every _, line in products { line.value().adds_up() }
+  proved require every _, line in products { line.value().is_all_or_nothing() }
+  claim identical(result.products, products)
+
   lines = products.values()
   total = add_up(lines)
   proof the_total_adds_up(lines)
@@ -89,9 +96,31 @@ pub fn Bridge.contribution(self, amount: any Amount) -> Points fails BaseError {
 // Returns a copy that still adds up, and whose effects have at most `places` decimals. Amounts are
 // never rounded, so it's refused if a product has one with more.
 pub fn Bridge.rounded(self, places: Size) -> Bridge fails RoundingError {
+  spec cents = 10.power(places)
+  spec names = @products.keys()
+
+  claim if names.first_where(name => not has_whole_amounts(@products[name].value(), cents))
+      is some(first) {
+    fails :amount_too_precise(name) and name == first
+  } else {
+    succeeds and result.products.keys() == names
+  }
+
+  claim if succeeds {
+    every name, line in @products {
+      is_rounding(result.products[name].value(), line.value(), cents)
+    }
+  }
+
   scale = power_of_ten(places)
   var products = Map<Text, Figures>()
   for name, line in @products {
+    invariant products.keys() + _rest.keys() == names
+    invariant every done, rounded in products {
+      has_whole_amounts(@products[done].value(), cents)
+        and is_rounding(rounded.value(), @products[done].value(), cents)
+    }
+
     if not (is_whole_cents(line.before, scale) and is_whole_cents(line.after, scale)) {
       fail :amount_too_precise(name)
     }
@@ -141,6 +170,7 @@ fn mean_price(before: Sales, after: Sales) -> Fraction {
 fn figures_of(product: Product, overall: Overall?) -> Figures {
   proved require if product.continues() { overall is not none }
   claim result.value().same(trade(product.before, product.after).figures(trade_or_nothing(overall)))
+  claim result.value().is_all_or_nothing()
 
   (before, after) = (product.before.amount, product.after.amount)
   match (product.before.is_sold(), product.after.is_sold()) {

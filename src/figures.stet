@@ -102,6 +102,13 @@ pub spec fn ExactFigures.effects(self) -> Rational {
 
 pub spec fn ExactFigures.adds_up(self) -> Bool { @effects().same(@movement()) }
 
+// New, lost and other are each nothing or the whole movement.
+pub spec fn ExactFigures.is_all_or_nothing(self) -> Bool {
+  (@new.top == 0 or @new.same(@movement()))
+    and (@lost.top == 0 or @lost.same(@movement()))
+    and (@other.top == 0 or @other.same(@movement()))
+}
+
 // What a line should become when its periods are swapped.
 pub spec fn ExactFigures.turned(self) -> ExactFigures {
   ExactFigures {

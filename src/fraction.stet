@@ -136,9 +136,18 @@ pub fn Fraction.over(self, base: Fraction) -> Fraction {
 }
 
 pub fn power_of_ten(exponent: Size) -> Integer {
-  claim result.value() > 0
+  claim result.value() > 0 and result.value() == 10.power(exponent)
 
+  proof powers_agree(exponent)
   Integer.from_int(10).pow(exponent)
+}
+
+// big's claims have their own word for a power.
+proof fn powers_agree(exponent: Int) {
+  require exponent >= 0
+  claim big.power(10, exponent) == 10.power(exponent)
+
+  if exponent > 0 { powers_agree(exponent - 1) }
 }
 
 pub fn reduced(top: Integer, bottom: Integer) -> Fraction {

@@ -1,8 +1,11 @@
 // Rounds one product's figures. A cent is one unit of the last place, and `scale` of them make 1.
+part proofs/rounding
+
 import big { Integer }
-import ./division { divide_together }
-import ./figures { Figures }
+import ./division { Place, divide_together, is_settled, total_of }
+import ./figures { ExactFigures, Figures }
 import ./fraction { Fraction, reduced }
+import ./rational { Rational, exact, same_difference, same_is_transitive, same_sum }
 
 // Why a bridge can't be rounded. The text is the name of the first product at fault.
 pub type RoundingError = amount_too_precise(Text)
@@ -15,26 +18,45 @@ RoundingError is Shown {
 }
 
 pub fn is_whole_cents(amount: Fraction, scale: Integer) -> Bool {
+  proved require scale.value() > 0
+  claim result == is_whole(amount.value(), scale.value())
+
   (top, bottom) = amount.terms()
   division = top.mul(scale).div_rem_truncated(bottom) else panic("a denominator isn't zero")
   division.remainder.is_zero()
 }
 
-// Both amounts have to be whole cents. Then so are new, lost and other, since each is zero or the
-// whole movement.
+// New, lost and other are whole cents already, since each is zero or the whole movement.
 pub fn round_effects(line: Figures, scale: Integer) -> Figures {
-  (tops, bottom) = in_cents(line.volume, line.mix, line.price, scale)
+  proved require scale.value() > 0, has_whole_amounts(line.value(), scale.value())
+  proved require line.value().adds_up(), line.value().is_all_or_nothing()
+  claim is_rounding(result.value(), line.value(), scale.value())
+
+  (tops, bottom) = over_one_denominator(line.volume, line.mix, line.price, scale)
+  proof the_tops_make_whole_cents(line.value(), tops, bottom.value(), scale.value())
   cents = divide_together(tops, bottom)
-  Figures {
+  rounded = Figures {
     ..line,
     volume: reduced(cents[0], scale),
     mix: reduced(cents[1], scale),
     price: reduced(cents[2], scale),
   }
+
+  proof dividing_rounds(line.value(), tops, bottom.value(), cents, rounded.value(), scale.value())
+  rounded
 }
 
 // Returns each amount's cents as a numerator, and the denominator that they share.
-fn in_cents(a: Fraction, b: Fraction, c: Fraction, scale: Integer) -> ([Integer; 3], Integer) {
+fn over_one_denominator(
+  a: Fraction,
+  b: Fraction,
+  c: Fraction,
+  scale: Integer,
+) -> ([Integer; 3], Integer) {
+  claim is_cents_of(result.0[0], result.1.value(), a.value(), scale.value())
+  claim is_cents_of(result.0[1], result.1.value(), b.value(), scale.value())
+  claim is_cents_of(result.0[2], result.1.value(), c.value(), scale.value())
+
   ((a_top, a_bottom), (b_top, b_bottom), (c_top, c_bottom)) = (a.terms(), b.terms(), c.terms())
   tops = [
     a_top.mul(scale).mul(b_bottom.mul(c_bottom)),
@@ -43,4 +65,56 @@ fn in_cents(a: Fraction, b: Fraction, c: Fraction, scale: Integer) -> ([Integer;
   ]
 
   (tops, a_bottom.mul(b_bottom).mul(c_bottom))
+}
+
+// The rest is for claims.
+
+// The number of cents in an amount, which needn't be whole.
+pub spec fn in_cents(amount: Rational, scale: Int) -> Rational { amount.times(exact(scale)) }
+
+pub spec fn whole_cents(amount: Rational, scale: Int) -> Int {
+  if amount.bottom > 0 { amount.top * scale / amount.bottom } else { 0 }
+}
+
+pub spec fn is_whole(amount: Rational, scale: Int) -> Bool {
+  in_cents(amount, scale).same(exact(whole_cents(amount, scale)))
+}
+
+pub spec fn has_whole_amounts(line: ExactFigures, scale: Int) -> Bool {
+  is_whole(line.before, scale) and is_whole(line.after, scale)
+}
+
+// Whether `rounded` is a whole number of cents, and less than a cent from `amount`.
+pub spec fn is_near(rounded: Rational, amount: Rational, scale: Int) -> Bool {
+  error = exact(whole_cents(rounded, scale)).minus(in_cents(amount, scale))
+  is_whole(rounded, scale) and -error.bottom < error.top < error.bottom
+}
+
+// Whether an effect of `a` cents and a later one of `b` are best rounded to `x` and `y`. Passing a
+// cent between them would bring them no closer. If it would leave them as close, the higher one
+// went up, or they're equal and the first went away from zero.
+spec fn is_fair(a: Rational, x: Int, b: Rational, y: Int) -> Bool {
+  gap = exact(x - y).minus(a.minus(b))
+  lead = if a.same(b) { a.top } else { a.minus(b).top }
+  -gap.bottom < gap.top < gap.bottom
+    or (gap.top == gap.bottom and lead > 0)
+    or (gap.top == -gap.bottom and lead < 0)
+}
+
+pub spec fn is_rounding(rounded: ExactFigures, line: ExactFigures, scale: Int) -> Bool {
+  (a, x) = (in_cents(line.volume, scale), whole_cents(rounded.volume, scale))
+  (b, y) = (in_cents(line.mix, scale), whole_cents(rounded.mix, scale))
+  (c, z) = (in_cents(line.price, scale), whole_cents(rounded.price, scale))
+
+  rounded == ExactFigures { ..line, volume: rounded.volume, mix: rounded.mix, price: rounded.price }
+    and rounded.adds_up()
+    and is_near(rounded.volume, line.volume, scale)
+    and is_near(rounded.mix, line.mix, scale)
+    and is_near(rounded.price, line.price, scale)
+    and is_whole(line.new, scale)
+    and is_whole(line.lost, scale)
+    and is_whole(line.other, scale)
+    and is_fair(a, x, b, y)
+    and is_fair(a, x, c, z)
+    and is_fair(b, y, c, z)
 }

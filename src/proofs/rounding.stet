@@ -1,0 +1,209 @@
+// Why dividing three effects together rounds their line.
+part of rounding
+
+spec fn is_cents_of(top: Integer, bottom: Int, amount: Rational, scale: Int) -> Bool {
+  in_cents(amount, scale).same(Rational { top: top.value(), bottom })
+}
+
+spec fn is_cents(amount: Rational, cents: Int, scale: Int) -> Bool {
+  amount.same(Rational { top: cents, bottom: scale })
+}
+
+proof fn counts_cents(amount: Rational, cents: Int, scale: Int) {
+  require is_cents(amount, cents, scale)
+  claim is_whole(amount, scale) and whole_cents(amount, scale) == cents
+}
+
+proof fn cents_add(a: Rational, b: Rational, x: Int, y: Int, scale: Int) {
+  require a.bottom > 0, is_cents(b, y, scale)
+  claim is_cents(a.plus(b), x + y, scale) == is_cents(a, x, scale)
+}
+
+// What volume, mix and price have to make together.
+spec fn cents_to_split(line: ExactFigures, scale: Int) -> Int {
+  whole_cents(line.after, scale)
+    - whole_cents(line.before, scale)
+    - whole_cents(line.new, scale)
+    - whole_cents(line.lost, scale)
+    - whole_cents(line.other, scale)
+}
+
+spec fn has_a_whole_rest(line: ExactFigures, scale: Int) -> Bool {
+  is_whole(line.new, scale) and is_whole(line.lost, scale) and is_whole(line.other, scale)
+}
+
+proof fn the_movement_is_whole(line: ExactFigures, scale: Int) {
+  require scale > 0, has_whole_amounts(line, scale)
+  claim is_cents(
+    line.movement(),
+    whole_cents(line.after, scale) - whole_cents(line.before, scale),
+    scale,
+  )
+
+  cents_add(
+    line.after,
+    line.before.negated(),
+    whole_cents(line.after, scale),
+    -whole_cents(line.before, scale),
+    scale,
+  )
+}
+
+proof fn all_or_nothing_is_whole(effect: Rational, line: ExactFigures, scale: Int) {
+  require scale > 0, has_whole_amounts(line, scale)
+  require effect.bottom > 0, effect.top == 0 or effect.same(line.movement())
+  claim is_whole(effect, scale)
+
+  if effect.top == 0 {
+    counts_cents(effect, 0, scale)
+  } else {
+    cents = whole_cents(line.after, scale) - whole_cents(line.before, scale)
+    the_movement_is_whole(line, scale)
+    same_is_transitive(effect, line.movement(), Rational { top: cents, bottom: scale })
+    counts_cents(effect, cents, scale)
+  }
+}
+
+proof fn adding_up_in_cents(line: ExactFigures, scale: Int) {
+  spec split = line.volume.plus(line.mix).plus(line.price)
+
+  require scale > 0, has_whole_amounts(line, scale), has_a_whole_rest(line, scale)
+  require line.volume.bottom > 0, line.mix.bottom > 0, line.price.bottom > 0
+
+  claim line.adds_up() == is_cents(split, cents_to_split(line, scale), scale)
+
+  cents = cents_to_split(line, scale)
+  (new, lost, other) =
+    (whole_cents(line.new, scale), whole_cents(line.lost, scale), whole_cents(line.other, scale))
+  cents_add(split, line.new, cents, new, scale)
+  cents_add(split.plus(line.new), line.lost, cents + new, lost, scale)
+  cents_add(split.plus(line.new).plus(line.lost), line.other, cents + new + lost, other, scale)
+  the_movement_is_whole(line, scale)
+  same_as_either(line.effects(), line.movement(), Rational {
+    top: cents + new + lost + other,
+    bottom: scale,
+  })
+}
+
+proof fn same_as_either(a: Rational, b: Rational, c: Rational) {
+  require b.same(c)
+  claim a.same(b) == a.same(c)
+}
+
+spec fn are_tops_of(tops: [Integer; 3], bottom: Int, line: ExactFigures, scale: Int) -> Bool {
+  is_cents_of(tops[0], bottom, line.volume, scale)
+    and is_cents_of(tops[1], bottom, line.mix, scale)
+    and is_cents_of(tops[2], bottom, line.price, scale)
+}
+
+proof fn the_tops_make_whole_cents(
+  line: ExactFigures,
+  tops: [Integer; 3],
+  bottom: Int,
+  scale: Int,
+) {
+  require scale > 0, has_whole_amounts(line, scale), line.adds_up(), line.is_all_or_nothing()
+  require line.new.bottom > 0, line.lost.bottom > 0, line.other.bottom > 0
+  require are_tops_of(tops, bottom, line, scale)
+  claim has_a_whole_rest(line, scale)
+  claim total_of(tops) == cents_to_split(line, scale) * bottom and total_of(tops) % bottom == 0
+
+  all_or_nothing_is_whole(line.new, line, scale)
+  all_or_nothing_is_whole(line.lost, line, scale)
+  all_or_nothing_is_whole(line.other, line, scale)
+  adding_up_in_cents(line, scale)
+
+  (a, b, c) = (tops[0].value(), tops[1].value(), tops[2].value())
+  cents_add(line.volume, line.mix, a, b, bottom * scale)
+  cents_add(line.volume.plus(line.mix), line.price, a + b, c, bottom * scale)
+  same_is_transitive(
+    Rational { top: a + b + c, bottom: bottom * scale },
+    line.volume.plus(line.mix).plus(line.price),
+    Rational { top: cents_to_split(line, scale), bottom: scale },
+  )
+}
+
+proof fn near_in_cents(
+  rounded: Rational,
+  cents: Int,
+  amount: Rational,
+  top: Integer,
+  bottom: Int,
+  scale: Int,
+) {
+  require is_cents(rounded, cents, scale), is_cents_of(top, bottom, amount, scale)
+  require (cents * bottom - top.value()).abs() < bottom
+  claim is_near(rounded, amount, scale) and whole_cents(rounded, scale) == cents
+
+  counts_cents(rounded, cents, scale)
+  same_side(exact(cents).minus(in_cents(amount, scale)), Rational {
+    top: cents * bottom - top.value(),
+    bottom,
+  })
+}
+
+// Equal numbers are on the same side of -1, of 0 and of 1.
+proof fn same_side(a: Rational, b: Rational) {
+  require a.same(b)
+  claim (a.top < -a.bottom) == (b.top < -b.bottom) and (a.top > -a.bottom) == (b.top > -b.bottom)
+  claim (a.top < 0) == (b.top < 0) and (a.top > 0) == (b.top > 0)
+  claim (a.top < a.bottom) == (b.top < b.bottom) and (a.top > a.bottom) == (b.top > b.bottom)
+}
+
+proof fn settled_is_fair(
+  tops: [Integer; 3],
+  cents: [Integer; 3],
+  i: Place,
+  j: Place,
+  bottom: Int,
+  a: Rational,
+  b: Rational,
+) {
+  require is_settled(tops, cents, i, j, bottom)
+  require a.same(Rational { top: tops[i].value(), bottom }),
+    b.same(Rational { top: tops[j].value(), bottom })
+  claim is_fair(a, cents[i].value(), b, cents[j].value())
+
+  (apart, wholes) = (tops[i].value() - tops[j].value(), cents[i].value() - cents[j].value())
+  cents_add(a, b.negated(), tops[i].value(), -tops[j].value(), bottom)
+  same_side(a, Rational { top: tops[i].value(), bottom })
+  same_side(a.minus(b), Rational { top: apart, bottom })
+  same_side(exact(wholes).minus(a.minus(b)), Rational { top: wholes * bottom - apart, bottom })
+}
+
+proof fn dividing_rounds(
+  line: ExactFigures,
+  tops: [Integer; 3],
+  bottom: Int,
+  cents: [Integer; 3],
+  rounded: ExactFigures,
+  scale: Int,
+) {
+  require scale > 0, has_whole_amounts(line, scale), has_a_whole_rest(line, scale)
+  require are_tops_of(tops, bottom, line, scale)
+  require total_of(cents) == cents_to_split(line, scale)
+  require every i in 0..3 { (cents[i].value() * bottom - tops[i].value()).abs() < bottom }
+  require is_settled(tops, cents, 0, 1, bottom),
+    is_settled(tops, cents, 0, 2, bottom),
+    is_settled(tops, cents, 1, 2, bottom)
+  require rounded
+    == ExactFigures { ..line, volume: rounded.volume, mix: rounded.mix, price: rounded.price }
+  require is_cents(rounded.volume, cents[0].value(), scale),
+    is_cents(rounded.mix, cents[1].value(), scale),
+    is_cents(rounded.price, cents[2].value(), scale)
+  claim is_rounding(rounded, line, scale)
+
+  (x, y, z) = (cents[0].value(), cents[1].value(), cents[2].value())
+  near_in_cents(rounded.volume, x, line.volume, tops[0], bottom, scale)
+  near_in_cents(rounded.mix, y, line.mix, tops[1], bottom, scale)
+  near_in_cents(rounded.price, z, line.price, tops[2], bottom, scale)
+
+  (a, b, c) = (in_cents(line.volume, scale), in_cents(line.mix, scale), in_cents(line.price, scale))
+  settled_is_fair(tops, cents, 0, 1, bottom, a, b)
+  settled_is_fair(tops, cents, 0, 2, bottom, a, c)
+  settled_is_fair(tops, cents, 1, 2, bottom, b, c)
+
+  cents_add(rounded.volume, rounded.mix, x, y, scale)
+  cents_add(rounded.volume.plus(rounded.mix), rounded.price, x + y, z, scale)
+  adding_up_in_cents(rounded, scale)
+}
