@@ -9,10 +9,15 @@ import ./percentages {
 import ./src/change { combined_factor }
 import ./src/figures { exact_total, movements_add, same_lines }
 import ./src/formulas { alike_rows_give_the_same_figures, figures_for, swapping_turns_the_figures }
-import ./src/fraction { exact_sum }
+import ./src/fraction { exact_sum, same_sums }
 import ./src/ledger { add_up_alike, added_up, order_is_ignored, splitting_is_ignored }
 import ./src/rational {
   exact, ratios_cancel, same_difference, same_is_transitive, same_product, same_quotient, same_sum,
+}
+import ./src/rounding {
+  a_rounding_is_whole, keeps_what_is_whole, whole_effects_stay, has_whole_amounts, is_all_whole,
+  is_close, is_near, is_rounding, is_whole, is_within, same_within, same_whole, sums_are_near,
+  whole_at_more_places, whole_sum,
 }
 import ./src/series { in_proportion }
 
@@ -275,6 +280,55 @@ pub proof fn split_rows_add_up_alike(early: [Row], row: Row, pieces: [Row], late
   prove every name: Text { added_up(split, [name]).same(added_up(whole, [name])) } by {
     splitting_is_ignored(early, row, pieces, late, name)
   }
+}
+
+// Rounding loses no product, and alters neither its amounts nor an effect that's whole already.
+pub fn rounding_leaves_whole_figures_alone(bridge: Bridge, places: Size, name: Text) -> Figures {
+  spec scale = 10.power(places)
+  spec line = bridge.products[name].value()
+
+  require bridge.products.has(name)
+  claim if succeeds { keeps_what_is_whole(result.value(), line, scale) }
+
+  rounded = bridge.rounded(places)
+  prove rounded.products.has(name)
+  proof whole_effects_stay(rounded.products[name].value(), line, scale)
+  rounded.products[name]
+}
+
+// The total keeps its amounts. Its effects are whole cents, and off by at most one for each
+// product.
+pub fn a_rounded_total_stays_close(bridge: Bridge, places: Size) -> Figures {
+  spec scale = 10.power(places)
+
+  claim if succeeds {
+    is_close(result.value(), bridge.total.value(), bridge.products.size, scale)
+  }
+
+  rounded = bridge.rounded(places)
+  proof the_totals_are_close(rounded, bridge, scale)
+  rounded.total
+}
+
+pub fn rounding_again_changes_nothing(
+  bridge: Bridge,
+  places: Size,
+  more_places: Size,
+) -> ProofOnly<Bool> {
+  require places <= more_places
+  claim result
+
+  once = bridge.rounded(places) catch _ { return proof_only(true) }
+  spec (coarse, fine) = (10.power(places), 10.power(more_places))
+  proof power_of_sum(10, places, more_places - places)
+  prove every name, line in once.products { is_all_whole(line.value(), fine) } by {
+    a_rounding_is_whole(line.value(), bridge.products[name].value(), coarse)
+    whole_at_more_places(line.value(), coarse, 10.power(more_places - places))
+  }
+
+  twice = once.rounded(more_places) catch _ { return proof_only(false) }
+  proof nothing_is_left_to_round(twice, once, fine)
+  proof_only(is_unchanged(twice, once))
 }
 
 // The laws below pick each period by its position in the series' readings.

@@ -4,7 +4,7 @@ part proofs/rounding
 import big { Integer }
 import ./division { Place, divide_together, is_settled, total_of }
 import ./figures { ExactFigures, Figures }
-import ./fraction { Fraction, reduced }
+import ./fraction { Fraction, exact_sum, reduced }
 import ./rational { Rational, exact, same_difference, same_is_transitive, same_sum }
 
 // Why a bridge can't be rounded. The text is the name of the first product at fault.
@@ -90,6 +90,12 @@ pub spec fn is_near(rounded: Rational, amount: Rational, scale: Int) -> Bool {
   is_whole(rounded, scale) and -error.bottom < error.top < error.bottom
 }
 
+// The same, for up to `most` cents.
+pub spec fn is_within(rounded: Rational, amount: Rational, most: Int, scale: Int) -> Bool {
+  error = exact(whole_cents(rounded, scale)).minus(in_cents(amount, scale))
+  is_whole(rounded, scale) and error.top.abs() <= most * error.bottom
+}
+
 // Whether an effect of `a` cents and a later one of `b` are best rounded to `x` and `y`. Passing a
 // cent between them would bring them no closer. If it would leave them as close, the higher one
 // went up, or they're equal and the first went away from zero.
@@ -117,4 +123,29 @@ pub spec fn is_rounding(rounded: ExactFigures, line: ExactFigures, scale: Int) -
     and is_fair(a, x, b, y)
     and is_fair(a, x, c, z)
     and is_fair(b, y, c, z)
+}
+
+// Whether only a volume, a mix or a price has changed, and only one that wasn't whole cents.
+pub spec fn keeps_what_is_whole(rounded: ExactFigures, line: ExactFigures, scale: Int) -> Bool {
+  rounded.same(ExactFigures {
+    ..line,
+    volume: if is_whole(line.volume, scale) { line.volume } else { rounded.volume },
+    mix: if is_whole(line.mix, scale) { line.mix } else { rounded.mix },
+    price: if is_whole(line.price, scale) { line.price } else { rounded.price },
+  })
+}
+
+// Whether every figure is whole cents, and only volume, mix and price are off, by up to `most`
+// cents.
+pub spec fn is_close(rounded: ExactFigures, line: ExactFigures, most: Int, scale: Int) -> Bool {
+  rounded.same(ExactFigures {
+    ..line,
+    volume: rounded.volume,
+    mix: rounded.mix,
+    price: rounded.price,
+  })
+    and is_all_whole(rounded, scale)
+    and is_within(rounded.volume, line.volume, most, scale)
+    and is_within(rounded.mix, line.mix, most, scale)
+    and is_within(rounded.price, line.price, most, scale)
 }

@@ -106,3 +106,20 @@ proof fn sum_splits(terms: [Fraction], at: Int) {
 
   if at < terms.size { sum_splits(terms[..terms.size - 1], at) }
 }
+
+pub proof fn same_sums(a: [Fraction], b: [Fraction]) {
+  require a.size == b.size, every i, term in a { term.value().same(b[i].value()) }
+  claim exact_sum(a).same(exact_sum(b))
+
+  if a.size > 0 {
+    last = a.size - 1
+    same_sums(a[..last], b[..last])
+    same_sum(
+      exact_sum(a),
+      exact_sum(a[..last]),
+      a[last].value(),
+      exact_sum(b[..last]),
+      b[last].value(),
+    )
+  }
+}

@@ -74,3 +74,112 @@ proof fn same_lines_turned(a: ExactFigures, b: ExactFigures) {
   require a.same(b)
   claim b.turned().same(a.turned())
 }
+
+// The same products in the same order, with the same figures and the same total.
+spec fn is_unchanged(a: Bridge, b: Bridge) -> Bool {
+  a.products.keys() == b.products.keys()
+    and a.total.value().same(b.total.value())
+    and every name, line in b.products { a.products[name].value().same(line.value()) }
+}
+
+spec fn is_rounded_copy(rounded: Bridge, bridge: Bridge, scale: Int) -> Bool {
+  rounded.products.keys() == bridge.products.keys() and every name, line in bridge.products {
+    has_whole_amounts(line.value(), scale)
+      and is_rounding(rounded.products[name].value(), line.value(), scale)
+  }
+}
+
+// A column is one of the eight figures, on every line of a bridge.
+
+proof fn a_column_stays(a: Bridge, b: Bridge, column: fn(Figures) -> Fraction) {
+  require a.products.keys() == b.products.keys()
+  require every name, line in b.products {
+    column(a.products[name]).value().same(column(line).value())
+  }
+
+  require column(a.total).value().same(exact_sum(a.products.values().map(column)))
+  require column(b.total).value().same(exact_sum(b.products.values().map(column)))
+  claim column(a.total).value().same(column(b.total).value())
+
+  (mine, theirs) = (a.products.values().map(column), b.products.values().map(column))
+  same_sums(mine, theirs)
+  same_is_transitive(column(a.total).value(), exact_sum(mine), exact_sum(theirs))
+  same_is_transitive(column(a.total).value(), exact_sum(theirs), column(b.total).value())
+}
+
+proof fn a_column_is_whole(a: Bridge, scale: Int, column: fn(Figures) -> Fraction) {
+  require scale > 0, every _, line in a.products { is_whole(column(line).value(), scale) }
+  require column(a.total).value().same(exact_sum(a.products.values().map(column)))
+  claim is_whole(column(a.total).value(), scale)
+
+  whole_sum(a.products.values().map(column), scale)
+  same_whole(column(a.total).value(), exact_sum(a.products.values().map(column)), scale)
+}
+
+proof fn a_column_is_near(a: Bridge, b: Bridge, scale: Int, column: fn(Figures) -> Fraction) {
+  require scale > 0, a.products.keys() == b.products.keys()
+  require every name, line in b.products {
+    is_near(column(a.products[name]).value(), column(line).value(), scale)
+  }
+
+  require column(a.total).value().same(exact_sum(a.products.values().map(column)))
+  require column(b.total).value().same(exact_sum(b.products.values().map(column)))
+  claim is_within(column(a.total).value(), column(b.total).value(), b.products.size, scale)
+
+  (mine, theirs) = (a.products.values().map(column), b.products.values().map(column))
+  sums_are_near(mine, theirs, scale)
+  same_within(
+    column(a.total).value(),
+    column(b.total).value(),
+    exact_sum(mine),
+    exact_sum(theirs),
+    mine.size,
+    scale,
+  )
+}
+
+proof fn the_totals_are_close(rounded: Bridge, bridge: Bridge, scale: Int) {
+  require scale > 0, is_rounded_copy(rounded, bridge, scale)
+  claim is_close(rounded.total.value(), bridge.total.value(), bridge.products.size, scale)
+
+  prove every name, line in bridge.products {
+    keeps_what_is_whole(rounded.products[name].value(), line.value(), scale)
+  } by {
+    whole_effects_stay(rounded.products[name].value(), line.value(), scale)
+  }
+
+  prove every name, line in rounded.products { is_all_whole(line.value(), scale) } by {
+    a_rounding_is_whole(line.value(), bridge.products[name].value(), scale)
+  }
+
+  a_column_stays(rounded, bridge, line => line.before)
+  a_column_stays(rounded, bridge, line => line.after)
+  a_column_stays(rounded, bridge, line => line.new)
+  a_column_stays(rounded, bridge, line => line.lost)
+  a_column_stays(rounded, bridge, line => line.other)
+  a_column_is_whole(rounded, scale, line => line.before)
+  a_column_is_whole(rounded, scale, line => line.after)
+  a_column_is_whole(rounded, scale, line => line.new)
+  a_column_is_whole(rounded, scale, line => line.lost)
+  a_column_is_whole(rounded, scale, line => line.other)
+  a_column_is_near(rounded, bridge, scale, line => line.volume)
+  a_column_is_near(rounded, bridge, scale, line => line.mix)
+  a_column_is_near(rounded, bridge, scale, line => line.price)
+}
+
+proof fn nothing_is_left_to_round(rounded: Bridge, bridge: Bridge, scale: Int) {
+  require scale > 0, is_rounded_copy(rounded, bridge, scale)
+  require every _, line in bridge.products { is_all_whole(line.value(), scale) }
+  claim is_unchanged(rounded, bridge)
+
+  prove every name, line in bridge.products {
+    rounded.products[name].value().same(line.value())
+  } by {
+    whole_effects_stay(rounded.products[name].value(), line.value(), scale)
+  }
+
+  the_totals_are_close(rounded, bridge, scale)
+  a_column_stays(rounded, bridge, line => line.volume)
+  a_column_stays(rounded, bridge, line => line.mix)
+  a_column_stays(rounded, bridge, line => line.price)
+}

@@ -207,3 +207,152 @@ proof fn dividing_rounds(
   cents_add(rounded.volume.plus(rounded.mix), rounded.price, x + y, z, scale)
   adding_up_in_cents(rounded, scale)
 }
+
+// What follows from a line's being rounded.
+
+proof fn a_whole_effect_stays(rounded: Rational, amount: Rational, scale: Int) {
+  require scale > 0, is_near(rounded, amount, scale)
+  claim if is_whole(amount, scale) { rounded.same(amount) }
+
+  if is_whole(amount, scale) {
+    (x, y) = (whole_cents(rounded, scale), whole_cents(amount, scale))
+    same_side(exact(x).minus(in_cents(amount, scale)), exact(x - y))
+    same_is_transitive(rounded, Rational { top: x, bottom: scale }, amount)
+  }
+}
+
+pub spec fn is_all_whole(line: ExactFigures, scale: Int) -> Bool {
+  has_whole_amounts(line, scale)
+    and has_a_whole_rest(line, scale)
+    and is_whole(line.volume, scale)
+    and is_whole(line.mix, scale)
+    and is_whole(line.price, scale)
+}
+
+pub proof fn a_rounding_is_whole(rounded: ExactFigures, line: ExactFigures, scale: Int) {
+  require has_whole_amounts(line, scale), is_rounding(rounded, line, scale)
+  claim is_all_whole(rounded, scale)
+}
+
+pub proof fn whole_effects_stay(rounded: ExactFigures, line: ExactFigures, scale: Int) {
+  require scale > 0, has_whole_amounts(line, scale), is_rounding(rounded, line, scale)
+  claim keeps_what_is_whole(rounded, line, scale)
+
+  a_whole_effect_stays(rounded.volume, line.volume, scale)
+  a_whole_effect_stays(rounded.mix, line.mix, scale)
+  a_whole_effect_stays(rounded.price, line.price, scale)
+}
+
+proof fn whole_in_smaller_cents(amount: Rational, scale: Int, factor: Int) {
+  require scale > 0, factor > 0, is_whole(amount, scale)
+  claim is_whole(amount, scale * factor)
+
+  counts_cents(amount, whole_cents(amount, scale) * factor, scale * factor)
+}
+
+pub proof fn whole_at_more_places(line: ExactFigures, scale: Int, factor: Int) {
+  require scale > 0, factor > 0, is_all_whole(line, scale)
+  claim is_all_whole(line, scale * factor)
+
+  whole_in_smaller_cents(line.before, scale, factor)
+  whole_in_smaller_cents(line.after, scale, factor)
+  whole_in_smaller_cents(line.volume, scale, factor)
+  whole_in_smaller_cents(line.mix, scale, factor)
+  whole_in_smaller_cents(line.price, scale, factor)
+  whole_in_smaller_cents(line.new, scale, factor)
+  whole_in_smaller_cents(line.lost, scale, factor)
+  whole_in_smaller_cents(line.other, scale, factor)
+}
+
+pub proof fn same_whole(a: Rational, b: Rational, scale: Int) {
+  require scale > 0, a.same(b), is_whole(b, scale)
+  claim is_whole(a, scale) and whole_cents(a, scale) == whole_cents(b, scale)
+
+  same_is_transitive(a, b, Rational { top: whole_cents(b, scale), bottom: scale })
+  counts_cents(a, whole_cents(b, scale), scale)
+}
+
+proof fn wholes_add(a: Rational, b: Rational, scale: Int) {
+  spec cents = whole_cents(a, scale) + whole_cents(b, scale)
+
+  require scale > 0, is_whole(a, scale), is_whole(b, scale)
+
+  claim is_whole(a.plus(b), scale) and whole_cents(a.plus(b), scale) == cents
+
+  cents_add(a, b, whole_cents(a, scale), whole_cents(b, scale), scale)
+  counts_cents(a.plus(b), cents, scale)
+}
+
+pub proof fn whole_sum(terms: [Fraction], scale: Int) {
+  require scale > 0, every term in terms { is_whole(term.value(), scale) }
+  claim is_whole(exact_sum(terms), scale)
+
+  if terms.last() is some(last) {
+    whole_sum(terms[..terms.size - 1], scale)
+    wholes_add(exact_sum(terms[..terms.size - 1]), last.value(), scale)
+  }
+}
+
+proof fn errors_add(a: Rational, b: Rational, most: Int) {
+  require a.bottom > 0, b.bottom > 0, a.top.abs() <= most * a.bottom, b.top.abs() < b.bottom
+  claim a.plus(b).top.abs() <= (most + 1) * a.plus(b).bottom
+}
+
+proof fn one_more_error(
+  total: Rational,
+  exact_total: Rational,
+  rounded: Rational,
+  amount: Rational,
+  most: Int,
+  scale: Int,
+) {
+  require scale > 0, exact_total.bottom > 0, amount.bottom > 0
+  require is_within(total, exact_total, most, scale), is_near(rounded, amount, scale)
+  claim is_within(total.plus(rounded), exact_total.plus(amount), most + 1, scale)
+
+  (x, y) = (whole_cents(total, scale), whole_cents(rounded, scale))
+  (a, b) = (exact(x).minus(in_cents(exact_total, scale)), exact(y).minus(in_cents(amount, scale)))
+  wholes_add(total, rounded, scale)
+  errors_add(a, b, most)
+  prove a.plus(b) == exact(x + y).minus(in_cents(exact_total.plus(amount), scale))
+}
+
+pub proof fn sums_are_near(rounded: [Fraction], amounts: [Fraction], scale: Int) {
+  require scale > 0, rounded.size == amounts.size
+  require every i, term in rounded { is_near(term.value(), amounts[i].value(), scale) }
+  claim is_within(exact_sum(rounded), exact_sum(amounts), rounded.size, scale)
+
+  if rounded.size > 0 {
+    last = rounded.size - 1
+    sums_are_near(rounded[..last], amounts[..last], scale)
+    one_more_error(
+      exact_sum(rounded[..last]),
+      exact_sum(amounts[..last]),
+      rounded[last].value(),
+      amounts[last].value(),
+      last,
+      scale,
+    )
+  }
+}
+
+proof fn same_bound(a: Rational, b: Rational, most: Int) {
+  require a.same(b), b.top.abs() <= most * b.bottom
+  claim a.top.abs() <= most * a.bottom
+}
+
+pub proof fn same_within(
+  a: Rational,
+  b: Rational,
+  x: Rational,
+  y: Rational,
+  most: Int,
+  scale: Int,
+) {
+  require scale > 0, a.same(x), b.same(y), is_within(x, y, most, scale)
+  claim is_within(a, b, most, scale)
+
+  cents = exact(whole_cents(x, scale))
+  same_whole(a, x, scale)
+  same_bound(cents.minus(in_cents(b, scale)), cents.minus(in_cents(y, scale)), most)
+}
