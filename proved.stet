@@ -15,9 +15,9 @@ import ./src/rational {
   exact, ratios_cancel, same_difference, same_is_transitive, same_product, same_quotient, same_sum,
 }
 import ./src/rounding {
-  a_rounding_is_whole, keeps_what_is_whole, whole_effects_stay, has_whole_amounts, is_all_whole,
-  is_close, is_near, is_rounding, is_whole, is_within, same_within, same_whole, sums_are_near,
-  whole_at_more_places, whole_sum,
+  a_rounding_is_whole, a_rounding_turns, there_is_one_rounding, keeps_what_is_whole,
+  whole_effects_stay, has_whole_amounts, is_all_whole, is_close, is_near, is_rounding, is_whole,
+  is_within, same_within, same_whole, sums_are_near, whole_at_more_places, whole_sum,
 }
 import ./src/series { in_proportion }
 
@@ -329,6 +329,50 @@ pub fn rounding_again_changes_nothing(
   twice = once.rounded(more_places) catch _ { return proof_only(false) }
   proof nothing_is_left_to_round(twice, once, fine)
   proof_only(is_unchanged(twice, once))
+}
+
+// A product's rounded figures depend on its exact ones alone. So the next two laws extend those
+// above, on rows that are split or reordered and on periods that are swapped, to rounded bridges.
+
+pub fn equal_figures_round_alike(
+  one: Bridge,
+  other: Bridge,
+  places: Size,
+  name: Text,
+) -> ProofOnly<Bool> {
+  spec line = one.products[name].value()
+  spec other_line = other.products[name].value()
+
+  require one.products.has(name), other.products.has(name)
+  proved require other_line.same(line)
+  claim if succeeds { result }
+
+  (a, b) = (one.rounded(places), other.rounded(places))
+
+  spec (mine, theirs) = (a.products[name].value(), b.products[name].value())
+  proof there_is_one_rounding(theirs, other_line, mine, line, 10.power(places))
+  proof_only(theirs.same(mine))
+}
+
+pub fn turned_figures_round_alike(
+  one: Bridge,
+  other: Bridge,
+  places: Size,
+  name: Text,
+) -> ProofOnly<Bool> {
+  spec line = one.products[name].value()
+  spec other_line = other.products[name].value()
+
+  require one.products.has(name), other.products.has(name)
+  proved require other_line.same(line.turned())
+  claim if succeeds { result }
+
+  (a, b) = (one.rounded(places), other.rounded(places))
+
+  spec (mine, theirs) = (a.products[name].value(), b.products[name].value())
+  proof a_rounding_turns(mine, line, 10.power(places))
+  proof there_is_one_rounding(theirs, other_line, mine.turned(), line.turned(), 10.power(places))
+  proof_only(theirs.same(mine.turned()))
 }
 
 // The laws below pick each period by its position in the series' readings.

@@ -356,3 +356,118 @@ pub proof fn same_within(
   same_whole(a, x, scale)
   same_bound(cents.minus(in_cents(b, scale)), cents.minus(in_cents(y, scale)), most)
 }
+
+// Why a line has only one rounding, which turns when the line does.
+
+proof fn same_fairness(a: Rational, b: Rational, c: Rational, d: Rational, x: Int, y: Int) {
+  require a.same(c), b.same(d), is_fair(a, x, b, y)
+  claim is_fair(c, x, d, y)
+
+  same_side(a, c)
+  same_difference(a.minus(b), a, b, c, d)
+  same_side(a.minus(b), c.minus(d))
+  same_difference(
+    exact(x - y).minus(a.minus(b)),
+    exact(x - y),
+    a.minus(b),
+    exact(x - y),
+    c.minus(d),
+  )
+  same_side(exact(x - y).minus(a.minus(b)), exact(x - y).minus(c.minus(d)))
+}
+
+// A cent can't be passed from one fair rounding to make another.
+proof fn fair_roundings_agree(a: Rational, b: Rational, x: Int, y: Int, u: Int, v: Int) {
+  require a.bottom > 0, b.bottom > 0, is_fair(a, x, b, y), is_fair(a, u, b, v)
+  claim ((x - u) - (y - v)).abs() <= 1
+}
+
+proof fn counts_the_split(rounded: ExactFigures, line: ExactFigures, scale: Int) {
+  require scale > 0, has_whole_amounts(line, scale), is_rounding(rounded, line, scale)
+  claim whole_cents(rounded.volume, scale)
+      + whole_cents(rounded.mix, scale)
+      + whole_cents(rounded.price, scale)
+    == cents_to_split(line, scale)
+
+  adding_up_in_cents(rounded, scale)
+  wholes_add(rounded.volume, rounded.mix, scale)
+  wholes_add(rounded.volume.plus(rounded.mix), rounded.price, scale)
+  counts_cents(
+    rounded.volume.plus(rounded.mix).plus(rounded.price),
+    cents_to_split(line, scale),
+    scale,
+  )
+}
+
+proof fn same_cents(a: Rational, b: Rational, scale: Int) {
+  require scale > 0,
+    is_whole(a, scale),
+    is_whole(b, scale),
+    whole_cents(a, scale) == whole_cents(b, scale)
+  claim a.same(b)
+
+  same_is_transitive(a, Rational { top: whole_cents(a, scale), bottom: scale }, b)
+}
+
+pub proof fn there_is_one_rounding(
+  mine: ExactFigures,
+  line: ExactFigures,
+  theirs: ExactFigures,
+  other: ExactFigures,
+  scale: Int,
+) {
+  require scale > 0, line.same(other), has_whole_amounts(other, scale)
+  require is_rounding(mine, line, scale), is_rounding(theirs, other, scale)
+  claim mine.same(theirs)
+
+  same_whole(line.before, other.before, scale)
+  same_whole(line.after, other.after, scale)
+  same_whole(line.new, other.new, scale)
+  same_whole(line.lost, other.lost, scale)
+  same_whole(line.other, other.other, scale)
+  counts_the_split(mine, line, scale)
+  counts_the_split(theirs, other, scale)
+
+  (a, b, c) = (in_cents(line.volume, scale), in_cents(line.mix, scale), in_cents(line.price, scale))
+  (d, e, f) =
+    (in_cents(other.volume, scale), in_cents(other.mix, scale), in_cents(other.price, scale))
+  (x, y, z) =
+    (whole_cents(mine.volume, scale), whole_cents(mine.mix, scale), whole_cents(mine.price, scale))
+  (u, v, w) = (
+    whole_cents(theirs.volume, scale),
+    whole_cents(theirs.mix, scale),
+    whole_cents(theirs.price, scale),
+  )
+  same_fairness(a, b, d, e, x, y)
+  same_fairness(a, c, d, f, x, z)
+  same_fairness(b, c, e, f, y, z)
+  fair_roundings_agree(d, e, x, y, u, v)
+  fair_roundings_agree(d, f, x, z, u, w)
+  fair_roundings_agree(e, f, y, z, v, w)
+
+  same_cents(mine.volume, theirs.volume, scale)
+  same_cents(mine.mix, theirs.mix, scale)
+  same_cents(mine.price, theirs.price, scale)
+}
+
+proof fn cents_turn(amount: Rational, scale: Int) {
+  require scale > 0, is_whole(amount, scale)
+  claim is_whole(amount.negated(), scale)
+    and whole_cents(amount.negated(), scale) == -whole_cents(amount, scale)
+
+  counts_cents(amount.negated(), -whole_cents(amount, scale), scale)
+}
+
+pub proof fn a_rounding_turns(rounded: ExactFigures, line: ExactFigures, scale: Int) {
+  require scale > 0, is_rounding(rounded, line, scale)
+  claim is_rounding(rounded.turned(), line.turned(), scale)
+
+  cents_turn(rounded.volume, scale)
+  cents_turn(rounded.mix, scale)
+  cents_turn(rounded.price, scale)
+  cents_turn(line.new, scale)
+  cents_turn(line.lost, scale)
+  cents_turn(line.other, scale)
+  prove rounded.turned().effects() == rounded.effects().negated()
+  prove rounded.turned().movement() == rounded.movement().negated()
+}
