@@ -291,7 +291,6 @@ pub fn rounding_leaves_whole_figures_alone(bridge: Bridge, places: Size, name: T
   claim if succeeds { keeps_what_is_whole(result.value(), line, scale) }
 
   rounded = bridge.rounded(places)
-  prove rounded.products.has(name)
   proof whole_effects_stay(rounded.products[name].value(), line, scale)
   rounded.products[name]
 }

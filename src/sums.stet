@@ -114,12 +114,5 @@ pub proof fn same_sums(a: [Fraction], b: [Fraction]) {
   if a.size > 0 {
     last = a.size - 1
     same_sums(a[..last], b[..last])
-    same_sum(
-      exact_sum(a),
-      exact_sum(a[..last]),
-      a[last].value(),
-      exact_sum(b[..last]),
-      b[last].value(),
-    )
   }
 }

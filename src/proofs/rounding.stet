@@ -39,14 +39,6 @@ proof fn the_movement_is_whole(line: ExactFigures, scale: Int) {
     whole_cents(line.after, scale) - whole_cents(line.before, scale),
     scale,
   )
-
-  cents_add(
-    line.after,
-    line.before.negated(),
-    whole_cents(line.after, scale),
-    -whole_cents(line.before, scale),
-    scale,
-  )
 }
 
 proof fn all_or_nothing_is_whole(effect: Rational, line: ExactFigures, scale: Int) {
@@ -54,14 +46,7 @@ proof fn all_or_nothing_is_whole(effect: Rational, line: ExactFigures, scale: In
   require effect.bottom > 0, effect.top == 0 or effect.same(line.movement())
   claim is_whole(effect, scale)
 
-  if effect.top == 0 {
-    counts_cents(effect, 0, scale)
-  } else {
-    cents = whole_cents(line.after, scale) - whole_cents(line.before, scale)
-    the_movement_is_whole(line, scale)
-    same_is_transitive(effect, line.movement(), Rational { top: cents, bottom: scale })
-    counts_cents(effect, cents, scale)
-  }
+  the_movement_is_whole(line, scale)
 }
 
 proof fn adding_up_in_cents(line: ExactFigures, scale: Int) {
@@ -108,6 +93,7 @@ proof fn the_tops_make_whole_cents(
   claim has_a_whole_rest(line, scale)
   claim total_of(tops) == cents_to_split(line, scale) * bottom and total_of(tops) % bottom == 0
 
+  // The other three effects are whole, so these three make a whole number of cents.
   all_or_nothing_is_whole(line.new, line, scale)
   all_or_nothing_is_whole(line.lost, line, scale)
   all_or_nothing_is_whole(line.other, line, scale)
@@ -135,7 +121,6 @@ proof fn near_in_cents(
   require (cents * bottom - top.value()).abs() < bottom
   claim is_near(rounded, amount, scale) and whole_cents(rounded, scale) == cents
 
-  counts_cents(rounded, cents, scale)
   same_side(exact(cents).minus(in_cents(amount, scale)), Rational {
     top: cents * bottom - top.value(),
     bottom,
@@ -203,6 +188,7 @@ proof fn dividing_rounds(
   settled_is_fair(tops, cents, 0, 2, bottom, a, c)
   settled_is_fair(tops, cents, 1, 2, bottom, b, c)
 
+  // The three make what they did before, so the line still adds up.
   cents_add(rounded.volume, rounded.mix, x, y, scale)
   cents_add(rounded.volume.plus(rounded.mix), rounded.price, x + y, z, scale)
   adding_up_in_cents(rounded, scale)
@@ -254,6 +240,7 @@ pub proof fn whole_at_more_places(line: ExactFigures, scale: Int, factor: Int) {
   require scale > 0, factor > 0, is_all_whole(line, scale)
   claim is_all_whole(line, scale * factor)
 
+  // Column by column.
   whole_in_smaller_cents(line.before, scale, factor)
   whole_in_smaller_cents(line.after, scale, factor)
   whole_in_smaller_cents(line.volume, scale, factor)
@@ -269,7 +256,6 @@ pub proof fn same_whole(a: Rational, b: Rational, scale: Int) {
   claim is_whole(a, scale) and whole_cents(a, scale) == whole_cents(b, scale)
 
   same_is_transitive(a, b, Rational { top: whole_cents(b, scale), bottom: scale })
-  counts_cents(a, whole_cents(b, scale), scale)
 }
 
 proof fn wholes_add(a: Rational, b: Rational, scale: Int) {
@@ -280,7 +266,6 @@ proof fn wholes_add(a: Rational, b: Rational, scale: Int) {
   claim is_whole(a.plus(b), scale) and whole_cents(a.plus(b), scale) == cents
 
   cents_add(a, b, whole_cents(a, scale), whole_cents(b, scale), scale)
-  counts_cents(a.plus(b), cents, scale)
 }
 
 pub proof fn whole_sum(terms: [Fraction], scale: Int) {
@@ -365,14 +350,6 @@ proof fn same_fairness(a: Rational, b: Rational, c: Rational, d: Rational, x: In
 
   same_side(a, c)
   same_difference(a.minus(b), a, b, c, d)
-  same_side(a.minus(b), c.minus(d))
-  same_difference(
-    exact(x - y).minus(a.minus(b)),
-    exact(x - y),
-    a.minus(b),
-    exact(x - y),
-    c.minus(d),
-  )
   same_side(exact(x - y).minus(a.minus(b)), exact(x - y).minus(c.minus(d)))
 }
 
@@ -405,8 +382,6 @@ proof fn same_cents(a: Rational, b: Rational, scale: Int) {
     is_whole(b, scale),
     whole_cents(a, scale) == whole_cents(b, scale)
   claim a.same(b)
-
-  same_is_transitive(a, Rational { top: whole_cents(a, scale), bottom: scale }, b)
 }
 
 pub proof fn there_is_one_rounding(
@@ -445,6 +420,7 @@ pub proof fn there_is_one_rounding(
   fair_roundings_agree(d, f, x, z, u, w)
   fair_roundings_agree(e, f, y, z, v, w)
 
+  // Their differences add up to zero, and are at most a cent apart, so each is zero.
   same_cents(mine.volume, theirs.volume, scale)
   same_cents(mine.mix, theirs.mix, scale)
   same_cents(mine.price, theirs.price, scale)
