@@ -15,9 +15,9 @@ import ./src/rational {
   exact, ratios_cancel, same_difference, same_is_transitive, same_product, same_quotient, same_sum,
 }
 import ./src/rounding {
-  a_rounding_is_whole, a_rounding_turns, there_is_one_rounding, keeps_what_is_whole,
-  whole_effects_stay, has_whole_amounts, is_all_whole, is_close, is_near, is_rounding, is_whole,
-  is_within, same_within, same_whole, sums_are_near, whole_at_more_places, whole_sum,
+  a_rounding_is_whole, a_rounding_turns, has_whole_amounts, is_all_whole, is_close, is_near,
+  is_rounding, is_whole, is_within, keeps_what_is_whole, same_whole, same_within, sums_are_near,
+  there_is_one_rounding, whole_at_more_places, whole_effects_stay, whole_sum,
 }
 import ./src/series { in_proportion }
 

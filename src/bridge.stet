@@ -96,10 +96,10 @@ pub fn Bridge.contribution(self, amount: any Amount) -> Points fails BaseError {
 // Returns a copy that still adds up, and whose effects have at most `places` decimals. Amounts are
 // never rounded, so it's refused if a product has one with more.
 pub fn Bridge.rounded(self, places: Size) -> Bridge fails RoundingError {
-  spec cents = 10.power(places)
+  spec per_unit = 10.power(places)
   spec names = @products.keys()
 
-  claim if names.first_where(name => not has_whole_amounts(@products[name].value(), cents))
+  claim if names.first_where(name => not has_whole_amounts(@products[name].value(), per_unit))
       is some(first) {
     fails :amount_too_precise(name) and name == first
   } else {
@@ -108,7 +108,7 @@ pub fn Bridge.rounded(self, places: Size) -> Bridge fails RoundingError {
 
   claim if succeeds {
     every name, line in @products {
-      is_rounding(result.products[name].value(), line.value(), cents)
+      is_rounding(result.products[name].value(), line.value(), per_unit)
     }
   }
 
@@ -117,8 +117,8 @@ pub fn Bridge.rounded(self, places: Size) -> Bridge fails RoundingError {
   for name, line in @products {
     invariant products.keys() + _rest.keys() == names
     invariant every done, rounded in products {
-      has_whole_amounts(@products[done].value(), cents)
-        and is_rounding(rounded.value(), @products[done].value(), cents)
+      has_whole_amounts(@products[done].value(), per_unit)
+        and is_rounding(rounded.value(), @products[done].value(), per_unit)
     }
 
     if not (is_whole_cents(line.before, scale) and is_whole_cents(line.after, scale)) {

@@ -5,7 +5,7 @@ import big { Integer }
 import ./division { Place, divide_together, is_settled, total_of }
 import ./figures { ExactFigures, Figures }
 import ./fraction { Fraction, exact_sum, reduced }
-import ./rational { Rational, exact, same_difference, same_is_transitive, same_sum }
+import ./rational { Rational, exact, same_difference, same_is_transitive }
 
 // Why a bridge can't be rounded. The text is the name of the first product at fault.
 pub type RoundingError = amount_too_precise(Text)
