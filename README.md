@@ -1,7 +1,7 @@
 # percentages
 Dashboards often add percentages that should have been multiplied. This Stet package gives shares,
 percentage points and relative changes their own types, with only the operations that make sense.
-It computes with exact fractions, and rounds only when you ask for text or a float.
+It computes with exact fractions, and rounds only when you ask for text, a float or a rounded bridge.
 
 Add it with `stet add DIR local/percentages`, where DIR is this folder. Then:
 
@@ -52,7 +52,7 @@ demo/main.stet is a longer program that uses it. To see why revenue or a margin 
 | `Change` | `Change.between(before, after)`, `Change.from_percent(amount)`, `Change.chain(changes)`, `Change.unchanged()` | `factor`, `percent()`, `then(next)`, `reversed()`, `apply(base)` |
 | `IndexSeries<Period>` | `IndexSeries(levels)` | `readings`, `level(period)`, `change(from, to)`, `rebased(base)`, `spliced(newer, link)`, `add(period, level)`, `add_change(period, change)` |
 | `Breakdown` | `Breakdown(groups)` | `before`, `after`, `movement()`, `within`, `mix`, and `drivers`, which has each group's two effects |
-| `Bridge` | `Bridge(before, after)`, from two lists of `Row(name, quantity, amount)` | `total`, `products`, which maps each name to its `Figures`, and `contribution(amount)` |
+| `Bridge` | `Bridge(before, after)`, from two lists of `Row(name, quantity, amount)` | `total`, `products`, which maps each name to its `Figures`, `contribution(amount)` and `rounded(places)` |
 | `Figures` | A bridge has them | `before`, `after`, `movement()`, `growth()`, `volume`, `mix`, `price`, `new`, `lost`, `other` |
 | `Fraction` | `Fraction(1, 3)`, `Fraction.parse("12.5")`, `Fraction.from_float(x)` | `to_fixed(places)`, `to_float()`, `terms()`, and arithmetic |
 
@@ -88,6 +88,7 @@ A refusal is a failure that you can match on or print:
 | `BaseError` | `zero_base`, `negative_base` |
 | `CountError` | `negative_count`, `part_exceeds_whole`, `empty_whole`, and `too_many` if a pooled count outgrows an Int |
 | `SeriesError` | `out_of_order(period)`, `missing_period(period)`, `empty`, `ends_too_soon(period)` |
+| `RoundingError` | `amount_too_precise(name)` |
 
 Exact numbers grow with their input. Still, a breakdown of 100,000 groups of up to a million members
 takes a few seconds, and so does a chain of 100,000 two-decimal changes. A series that's built by
@@ -102,7 +103,8 @@ holds. It needs about 720 MB, with its rows. An unoptimized build is about three
 The total's volume, mix and price are then very long. They're quick to print, compare or turn into
 contributions, but adding the three together takes about 1 s, or 17 s with quantities of up to 10^12.
 Fractions with many unrelated denominators make every product's mix long too, so 2,000 products with
-such quantities take about 40 s. Decimals don't have that cost.
+such quantities take about 40 s. Decimals don't have that cost. Rounding a bridge of 100,000 products
+to cents takes under a second. Its time and memory grow with the number of places, which has no limit.
 
 ## How a share's movement is split
 A breakdown is of an overall share. It uses Kitagawa's method, which leaves no third "interaction"
@@ -197,6 +199,58 @@ or a movement gave to the total's growth:
 Growth from a zero or negative amount is refused with a `BaseError`. So is every contribution, even
 of nothing, if the total before is zero or negative. The bridge still gives all of its amounts.
 
+## Rounding a bridge
+`bridge.rounded(places)` returns a copy in whole cents, for a journal or a spreadsheet. Give it 2 for
+cents, 0 for yen, or any other number from zero up. Below, a cent is one unit of the last place. The
+copy is a bridge like any other, with the same products in the same order, and the original stays exact.
+
+```stet
+import local/percentages { Bridge, Row }
+
+type Usd = Decimal(2)
+
+fn main() {
+  may = [Row("tea", 30, Usd(100.00)), Row("coffee", 20, Usd(150.00)), Row("cocoa", 5, Usd(22.50))]
+  june = [Row("tea", 35, Usd(122.00)), Row("coffee", 18, Usd(141.00))]
+  exact = Bridge(may, june)
+  cents = exact.rounded(2)
+
+  for (bridge, places) in [(exact, 4), (cents, 2)] {
+    tea = bridge.products["tea"]
+    effects = [tea.volume, tea.mix, tea.price].map(effect => effect.to_fixed(places))
+    Console.print("Tea's volume, mix and price: {effects.join(", ")}")
+  }
+
+  _ = exact.rounded(0) catch :amount_too_precise(name) {
+    Console.print("No whole dollars, because of {name}.")
+  }
+}
+```
+
+```text
+Tea's volume, mix and price: 21.9344, -4.8868, 4.9524
+Tea's volume, mix and price: 21.94, -4.89, 4.95
+No whole dollars, because of cocoa.
+```
+
+**The copy still adds up,** which it might not if you rounded its effects one by one.
+- Each of a product's effects goes to the nearest cent, and a half goes away from zero. If they then
+  miss its movement by a cent, the one that was nearest to halfway goes the other way. Above, that's
+  tea's volume, since the nearest cents make 21.99 and it moved by 22.00. So each is off by less than a
+  cent, and one that's whole cents already stays as it is.
+- Where effects are equally near, the choice that's away from zero wins. If only one of two can go away
+  from zero, it's the larger in size, or else the first of volume, mix and price. So at 0 places, 0.5
+  and 1.5 become 0 and 2, and 1.5 and 1.5 become 2 and 1.
+- The total's effects are the sums of the rounded products'. So each may be off by up to a cent for
+  each product, even if it was whole cents before.
+
+**The amounts before and after are never rounded.** If a product's added-up amount in either period
+isn't a whole number of cents, the rounding is refused as `amount_too_precise`, with the name of the
+first such product. Quantities don't matter, and nor do the amounts of single rows.
+
+Growth is as in the original. A contribution is worked out exactly from the amount that you give it,
+and isn't rounded. Both are refused when they would be on the original.
+
 ## What's proved
 Changes:
 - A change that ends above zero has a reverse. One followed by the other is exactly no change, and
@@ -217,8 +271,8 @@ Shares and breakdowns:
   percentage did.
 
 Bridges:
-- A bridge has one product for each name in its rows, and no others. Each has exactly the amounts and
-  effects that the rules above give for those rows.
+- A bridge has one product for each name in its rows, and no others. Until it's rounded, each has
+  exactly the amounts and effects that the rules above give for those rows.
 - Each product's effects make its movement, and so do the total's. Each of the total's figures is the
   sum of the products'.
 - Growth and a contribution are refused exactly when their base is zero or negative, and with the
@@ -227,6 +281,19 @@ Bridges:
 - Swapping the periods only turns the signs of each product's effects, with new and lost trading
   places. Splitting a row or reordering the rows alters no product's figures. That the same goes for
   the total is only tested.
+
+Rounded bridges:
+- Rounding is refused exactly when a product has an amount that isn't whole cents, and names the first
+  such product. Otherwise the copy has the same products in the same order.
+- The copy adds up, and has growth and contributions, as is said of any bridge above.
+- Each effect is a whole number of cents. A product's is off by less than a cent, and the total's by at
+  most a cent for each product.
+- Passing a cent between two of a product's effects would bring them no closer, and ties go as
+  described above. That no other change would bring them closer is only tested.
+- Rounding alters no amount before or after, and no product's effect that's whole cents already.
+- Rounding the copy again, to as many places or more, is never refused, and changes nothing.
+- Swapping the periods only turns each product's rounded effects, and splitting or reordering rows
+  alters none of them. For the total, that's again only tested.
 
 Index series:
 - A series is built exactly when its periods rise, and gives back the levels that it was given.
@@ -263,11 +330,12 @@ Numbers:
   another, or puts one in a row. The types keep that rule. test/kinds.tests checks that each place
   takes just its own kind, and fails if `Share`, `Points` or `Change` gains a method, a trait or a
   writable field. It doesn't compile a misuse, so it takes Stet's rules for records as given.
-- Printing and rounding, reading text, converting floats, and that fractions are in lowest terms.
+- Printing and the rounding in it, reading text, converting floats, and that fractions are in lowest
+  terms.
 - The wording of each refusal, and the period that it names.
 - That a breakdown's formulas are the right split, against a model in floats.
-- The order of a bridge's products, and that the example of a bridge prints what's shown.
+- The order of a bridge's products, and that the two examples of bridges print what's shown.
 - That a period with a NaN in it is refused.
 - That large inputs finish (test/large.stet), and that rebasing, splicing, chains and breakdowns keep
-  pace with plainer jobs of their size (test/pace.stet). slow/bridge.stet does the same for a bridge
-  of huge quantities, and is run by hand. No test holds them to the figures above.
+  pace with plainer jobs of their size (test/pace.stet). slow/bridge.stet does the same for making and
+  rounding a bridge of huge quantities, and is run by hand. No test holds them to the figures above.
