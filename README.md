@@ -279,21 +279,20 @@ Bridges:
   right reason. Otherwise they're exact, and the contributions, by product or by effect, add up to the
   total's growth.
 - Swapping the periods only turns the signs of each product's effects, with new and lost trading
-  places. Splitting a row or reordering the rows alters no product's figures. That the same goes for
-  the total is only tested.
+  places. Splitting a row or reordering the rows alters no product's figures.
 
 Rounded bridges:
 - Rounding is refused exactly when a product has an amount that isn't whole cents, and names the first
   such product. Otherwise the copy has the same products in the same order.
-- The copy adds up, and has growth and contributions, as is said of any bridge above.
+- The rules above on adding up, growth, contributions, swapping, splitting and reordering hold for the
+  copy too.
 - Each effect is a whole number of cents. A product's is off by less than a cent, and the total's by at
   most a cent for each product.
-- Passing a cent between two of a product's effects would bring them no closer, and ties go as
-  described above. That no other change would bring them closer is only tested.
+- A product's effects are as close to their exact values as they can be while they still add up. What's
+  proved is that moving a cent from one effect to another never brings them closer, and that ties go
+  as [described above](#rounding-a-bridge). That no other rounding is closer is only tested.
 - Rounding alters no amount before or after, and no product's effect that's whole cents already.
 - Rounding the copy again, to as many places or more, is never refused, and changes nothing.
-- Swapping the periods only turns each product's rounded effects, and splitting or reordering rows
-  alters none of them. For the total, that's again only tested.
 
 Index series:
 - A series is built exactly when its periods rise, and gives back the levels that it was given.
@@ -304,20 +303,23 @@ Index series:
   the older series' change up to it, followed by the newer one's.
 - A spliced series reaches the latest period that either of its two series has.
 - Rebasing is refused exactly when the base's level is missing, zero or negative. A splice is refused
-  exactly when the link's level is, in either series, or else when the newer series ends before the
-  older one. Each gets a reason that's true of it.
+  exactly when either series has such a level at the link, or the newer series ends before the older
+  one. Each refusal gets a reason that's true of it.
 
 Numbers:
-- Ints and Decimals convert exactly, and so do a share or a change to a percentage, and a percentage
-  to a change.
+- Ints and two-place Decimals become fractions exactly. A share's or a change's `percent()` is exact,
+  and so is `Change.from_percent`.
 - Arithmetic on fractions and points, the points between two shares, a share's complement and every
   `compare` are exact.
 
 ### Where the proofs stop
-- They cover the calls that return, and take the claims of Stet's `big` and std as given.
-- Each function's claims are checked for Int, Fraction and two-place Decimal amounts, and for Int
-  and Text periods, though not in every combination. The laws that span several calls (proved.stet)
-  are checked for Fraction amounts and Int periods. Other Decimals, and dates, are only tested.
+- They say nothing of a call that panics, or of how long one takes. They trust Stet's standard library
+  and its `big` numbers.
+- A rule about one call is proved for Int, Fraction and two-place Decimal amounts, and for Int and Text
+  periods, though not in every combination. A rule about several calls, such as that rebasing alters
+  no change, is proved for Fraction amounts and Int periods. Other Decimals, and dates, are only tested.
+- The rules on swapping periods, and on splitting or reordering rows, are proved for each product of a
+  bridge, rounded or not. For its total, they're only tested.
 - They end at the exact number. Its text and its float are only tested.
 
 ## What's checked at run time
