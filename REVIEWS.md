@@ -57,3 +57,113 @@ README.md or NOTES.md names each of these, so I don't count them as bugs.
 
 Two more still behave as the owner has already ruled: a swapped splice goes unnoticed when both
 editions end together, and a fall from 100,000 to 1 or to -1 prints as "-100.0%".
+
+## 2027-01-07, at 747aa87
+A second look, at what the review above left out. I found no wrong answer, but three bugs: a program
+that uses a bridge can't be released, and two more jobs take minutes where seconds would do. The code
+hasn't changed since that review, so its bug is still open too.
+
+### What I tried
+- Adding the package to new projects as README.md says, and taking its three whole programs as far as
+  `stet release`.
+- Longer input against a separate model in Python's exact fractions, and all agreed, down to the lowest
+  terms. There were 600 bridges of up to some hundreds of products, with rows that cancel out, each then
+  rounded or refused three times in a row. There were 300 breakdowns with counts up to an Int's limit,
+  and 7,500 pairs of fractions of up to thousands of digits, with large common factors.
+- 100,000 steps that add to, rebase and splice three series, in any order and onto themselves. Each
+  refusal's wording and period were right, and it left the series as it was.
+- More misuse: `<` or `sum` on fractions, sorting shares, float amounts, building a share or a change
+  with braces, and editing a readonly field by a loop, a method or `swap`. None of it compiles.
+- Feeding one feature's answers to another at README.md's sizes: ledgers restated for inflation or
+  converted at daily rates, blended indexes, and hundreds of splices in a row. The times below are from
+  optimized builds, and those of the bugs from an idle machine.
+
+### Bug 1: a program that makes a bridge can't be released
+Make a project with `stet new app tool`, and in it run `stet add DIR local/percentages`. Replace its
+sources and tests with this src/main.stet, and run `stet check --fix`, `stet accept` and `stet release`.
+
+```stet
+import local/percentages { Bridge, Row }
+
+fn main() {
+  Console.print("{Bridge([Row("tea", 1, 1)], [Row("tea", 2, 1)]).total.price}")
+}
+```
+
+It should write out/main, since SPEC.md asks for a package that other programs import, and a release is
+how they ship. README.md's first example, which has no bridge, does release.
+
+It wrote no program, and ended with:
+
+```text
+release: FAILED: the claim at deps/local.percentages/src/proofs/bridge.stet:21 isn't proved.
+```
+
+README.md's example under "How a total is split" fails in the same way. The one under "Rounding a
+bridge" fails there and at src/rounding.stet:22, and fails `stet prove --thorough` too. Each says that
+the search for a proof reached its limit, and not that the claim is false.
+- It failed on every try, with Stet 20270105-b000e3838, and also with the package at 93b93c8, before
+  rounding was added.
+- It didn't help to run `stet prove deps` first, which passes, or to copy proofs/found/ into the caller.
+- `stet run` and `stet build` work, and give the right answers.
+- The package's own `stet release` passes, so its own checks don't show this.
+
+### Bug 2: rebasing a balance that gets daily deposits takes minutes
+A fund starts at 1,000. Each day it moves by a percentage that came from a float, and 10 is paid in.
+
+```stet
+var rng = random.new(1), fund = IndexSeries([(0, 1_000)])
+for day in 1..=5_000 {
+  percent = Fraction.from_float(rng.float() * 2.0 - 1.0) else panic("it's finite")
+  grown = Change.from_percent(percent).apply(fund.level(day - 1))
+  fund.add(day, grown.plus(Fraction(10, 1)))
+}
+
+index = fund.rebased(0)
+```
+
+It should take about a second, since the answer is just each level divided by 10. Building the series
+takes 0.5 s, and this gives an equal series in 0.3 s:
+
+```stet
+IndexSeries(fund.readings.map(r => (r.period, r.level.times(Fraction(1, 10)))))
+```
+
+README.md also says that a series built by `add_change` is the costliest, and that one of 10,000
+changes rebases in under a second, or in five times that with floats.
+
+`rebased` took 161 s. With 3,650 days it took 66 s, and with 10,000 I stopped it after five minutes.
+- With 10,000 two-decimal changes it took 51 s, against 0.2 s by hand, and a splice at the last day took
+  51 s too. Without the deposits rebasing took 0.3 s, and with one every 30 days, 2 s.
+- A portfolio whose level is the sum of two indexes, of 5,000 float changes each, took 138 s to rebase,
+  against 0.3 s by hand. That one also took 76 s to build.
+
+### Bug 3: a bridge of a ledger that's restated in today's money takes minutes
+There are 100 products and 100,000 rows in each period. The amounts before are all restated by the same
+change, which is ten years of a daily index.
+
+```stet
+var rng = random.new(1)
+inflation = Change.chain(List.filled_by(3_650, _ => {
+  Change.from_percent(Fraction(rng.below(201) - 100, 100))
+}))
+
+after = List.filled_by(100_000, i => {
+  Row("{i % 100}", 1 + rng.below(10), Fraction(1 + rng.below(10_000), 100))
+})
+
+before = after.map(row => Row(row.name, 1 + rng.below(10), inflation.apply(row.amount)))
+bridge = Bridge(before, after)
+```
+
+It should take seconds. From those same rows, a caller gets an equal bridge in 2 s, by dividing each
+amount by `inflation.factor`, adding up each product's rows and restating the sums. README.md warns only
+of many unrelated denominators, and these all come from one change.
+
+It took 111 s. With one year of daily float changes it took 33 s. This matters least of the three, since
+a year of monthly changes is quick: under 5 s for 100,000 products.
+
+### For the owner to decide
+- **A caller has no quick way to add up many exact effects,** as for a category's subtotal. Adding
+  100,000 products' price effects with `plus` took 10 s with quantities of up to a million, and 94 s with
+  up to 10^12, where the whole bridge took 2 s and 6 s.
