@@ -22,7 +22,8 @@ fn main() {
   Console.print("{rise.reversed()}")            // -20.0%
 
   growth = "{Change.between(-40, 90)}" catch reason { "n/a: {reason}" }
-  Console.print(growth)  // n/a: a relative change can't start from a negative amount, …
+  Console.print(growth)
+  // n/a: a relative change can't start from a negative amount, since a rise would read as a fall
 
   // Two editions of an index become one.
   older = IndexSeries([(2023, 100), (2024, 125)])
