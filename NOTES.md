@@ -21,6 +21,7 @@ None.
 13. Rounding never alters an amount before or after, or a product's effect that's already a whole
     number of cents.
 14. Rounding a rounded bridge again, to as many places or more, changes nothing.
+15. A program that uses the package can be released, with no extra steps.
 
 A rounded bridge is a bridge like any other, so rules 10 to 12 hold of it too. They come before an
 effect's being the nearest cent.

@@ -339,6 +339,11 @@ Numbers:
 - That a breakdown's formulas are the right split, against a model in floats.
 - The order of a bridge's products, and that the two examples of bridges print what's shown.
 - That a period with a NaN in it is refused.
+- That a program that uses the package can be released. Its release proves some of the package's claims
+  again, so the package's own release doesn't show this. test/release.sh, which `stet test --scripts`
+  runs, adds the package to a new project for each whole program here and in test/callers/. It releases
+  them, and checks what they print. One uses every part of the package. slow/release.sh, which is run by
+  hand, does that with an empty cache, and also fails if a proof takes a long search.
 - That large inputs finish (test/large.stet), and that rebasing, splicing, chains and breakdowns keep
   pace with plainer jobs of their size (test/pace.stet). slow/bridge.stet does the same for making and
   rounding a bridge of huge quantities, and is run by hand. No test holds them to the figures above.

@@ -8,7 +8,7 @@ import ./formulas {
   Trade, continuing_names, figures_for, overall_trade, same_figures, same_standing,
   the_formulas_add_up, trade_of,
 }
-import ./fraction { Fraction, power_of_ten }
+import ./fraction { Fraction, positive_sum, power_of_ten }
 import ./ledger {
   Product, Row, Sales, appears, exact_pool, has_product, list_products, names_are_a_set,
   nothing_is_sold_without_rows, pooling_is_adding_up,
@@ -16,7 +16,9 @@ import ./ledger {
 import ./means { mean_times_shift, midpoint, pair, same_mean_times_shift }
 import ./points { Points }
 import ./rational { exact, same_difference, same_mean, same_product, same_quotient }
-import ./rounding { RoundingError, has_whole_amounts, is_rounding, is_whole_cents, round_effects }
+import ./rounding {
+  RoundingError, first_at_fault, first_too_precise, has_whole_amounts, is_rounding, round_each,
+}
 
 pub type Bridge {
   // Each product's figures under its name, in the order that the names first appear.
@@ -97,39 +99,23 @@ pub fn Bridge.contribution(self, amount: any Amount) -> Points fails BaseError {
 // never rounded, so it's refused if a product has one with more.
 pub fn Bridge.rounded(self, places: Size) -> Bridge fails RoundingError {
   spec per_unit = 10.power(places)
-  spec names = @products.keys()
 
-  claim if names.first_where(name => not has_whole_amounts(@products[name].value(), per_unit))
-      is some(first) {
+  claim if first_at_fault(@products, per_unit) is some(first) {
     fails :amount_too_precise(name) and name == first
   } else {
-    succeeds and result.products.keys() == names
+    succeeds and result.products.keys() == @products.keys()
   }
 
   claim if succeeds {
     every name, line in @products {
-      is_rounding(result.products[name].value(), line.value(), per_unit)
+      has_whole_amounts(line.value(), per_unit)
+        and is_rounding(result.products[name].value(), line.value(), per_unit)
     }
   }
 
   scale = power_of_ten(places)
-  var products = Map<Text, Figures>()
-  for name, line in @products {
-    invariant products.keys() + _rest.keys() == names
-    invariant every done, rounded in products {
-      has_whole_amounts(@products[done].value(), per_unit)
-        and is_rounding(rounded.value(), @products[done].value(), per_unit)
-    }
-
-    if not (is_whole_cents(line.before, scale) and is_whole_cents(line.after, scale)) {
-      fail :amount_too_precise(name)
-    }
-
-    // Nothing is carried from one product to the next, or the rows' order would alter figures.
-    products[name] = round_effects(line, scale)
-  }
-
-  with_total(products)
+  if first_too_precise(@products, scale) is some(name) { fail :amount_too_precise(name) }
+  with_total(round_each(@products, scale))
 }
 
 // What a continuing product is measured against, which is all of them together.

@@ -52,6 +52,9 @@ pub fn list_products(before: [Row], after: [Row]) -> List<Product> {
   names = earlier.keys() + later.keys().filter(name => not earlier.has(name))
   proof groups_add_up(before, earlier)
   proof groups_add_up(after, later)
+
+  // Without this step, the proof takes a long search.
+  prove names.all_distinct(name => name)
   products = names.map(name => Product {
     name,
     before: sales_of(name, earlier),

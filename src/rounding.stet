@@ -17,17 +17,56 @@ RoundingError is Shown {
   }
 }
 
-pub fn is_whole_cents(amount: Fraction, scale: Integer) -> Bool {
+// Returns the name of the first product that has an amount that isn't whole cents.
+pub fn first_too_precise(products: Map<Text, Figures>, scale: Integer) -> Text? {
+  proved require scale.value() > 0
+  claim result == first_at_fault(products, scale.value())
+  claim if result is none {
+    every _, line in products { has_whole_amounts(line.value(), scale.value()) }
+  }
+
+  for name, line in products {
+    if not (is_whole_cents(line.before, scale) and is_whole_cents(line.after, scale)) {
+      return name
+    }
+  }
+
+  none
+}
+
+fn is_whole_cents(amount: Fraction, scale: Integer) -> Bool {
   proved require scale.value() > 0
   claim result == is_whole(amount.value(), scale.value())
 
   (top, bottom) = amount.terms()
   division = top.mul(scale).div_rem_truncated(bottom) else panic("a denominator isn't zero")
+
+  // Without this step, a caller's release gives up on the proof.
+  proof whole_cents_leave_nothing(amount.value(), scale.value())
   division.remainder.is_zero()
 }
 
+// Nothing is carried from one product to the next, or the rows' order would alter figures.
+pub fn round_each(products: Map<Text, Figures>, scale: Integer) -> Map<Text, Figures> {
+  proved require scale.value() > 0
+  proved require every _, line in products { has_whole_amounts(line.value(), scale.value()) }
+  proved require every _, line in products { line.value().adds_up() }
+  proved require every _, line in products { line.value().is_all_or_nothing() }
+  claim result.keys() == products.keys()
+  claim every name, line in products {
+    is_rounding(result[name].value(), line.value(), scale.value())
+  }
+
+  claim every _, line in result { line.value().adds_up() }
+  claim every _, line in result { line.value().is_all_or_nothing() }
+
+  var rounded = products
+  for name, line in products { rounded[name] = round_effects(line, scale) }
+  rounded
+}
+
 // New, lost and other are whole cents already, since each is zero or the whole movement.
-pub fn round_effects(line: Figures, scale: Integer) -> Figures {
+fn round_effects(line: Figures, scale: Integer) -> Figures {
   proved require scale.value() > 0, has_whole_amounts(line.value(), scale.value())
   proved require line.value().adds_up(), line.value().is_all_or_nothing()
   claim is_rounding(result.value(), line.value(), scale.value())
@@ -82,6 +121,10 @@ pub spec fn is_whole(amount: Rational, scale: Int) -> Bool {
 
 pub spec fn has_whole_amounts(line: ExactFigures, scale: Int) -> Bool {
   is_whole(line.before, scale) and is_whole(line.after, scale)
+}
+
+pub spec fn first_at_fault(products: Map<Text, Figures>, scale: Int) -> Text? {
+  products.keys().first_where(name => not has_whole_amounts(products[name].value(), scale))
 }
 
 // Whether `rounded` is a whole number of cents, and less than a cent from `amount`.

@@ -184,7 +184,7 @@ pub fn IndexSeries.spliced(self, newer: IndexSeries<Period>, link: Period) -> In
 }
 
 fn IndexSeries.last_period(self) -> Period {
-  proved require not @readings.is_empty()
+  require not @readings.is_empty()
 
   @readings[@readings.size - 1].period
 }
@@ -194,6 +194,8 @@ fn IndexSeries.position(self, period: Period) -> Size fails SeriesError {
   claim if succeeds {
     result < @readings.size and @readings[result].period == period
   }
+
+  claim if succeeds { @level_at(period) == @readings[result].level.value() }
 
   at = @readings.partition_point(reading => reading.period < period)
   if at == @readings.size or @readings[at].period != period { fail :missing_period("{period}") }
@@ -209,8 +211,12 @@ fn scaled<Period: Ordered + Copy + Owned>(
   anchor: Size,
   target: Fraction,
 ) -> List<Reading<Period>> fails BaseError {
-  proved require anchor < readings.size
+  require anchor < readings.size
   claim succeeds == (readings[anchor].level.value().top > 0)
+  claim if fails reason {
+    (reason is :zero_base) == (readings[anchor].level.value().top == 0)
+  }
+
   claim if succeeds {
     moves_like(result, readings) and result[anchor].level.value().same(target.value())
   }
@@ -225,7 +231,8 @@ fn scaled<Period: Ordered + Copy + Owned>(
     invariant from.value().top > 0 and is_scaled(to, from, factor)
     invariant moved.size == at
     invariant every i in 0..at {
-      moved[i].period == readings[i].period and is_scaled(moved[i].level, readings[i].level, factor)
+      identical(moved[i].period, readings[i].period)
+        and is_scaled(moved[i].level, readings[i].level, factor)
     }
 
     step = reading.level.over(from)
@@ -296,7 +303,7 @@ pub spec fn moves_like<Period: Ordered + Owned>(
   b: [Reading<Period>],
 ) -> Bool {
   a.size == b.size
-    and (every i in 0..a.size { a[i].period == b[i].period })
+    and (every i in 0..a.size { identical(a[i].period, b[i].period) })
     and every i in 0..a.size {
       every j in 0..a.size {
         in_proportion(a[i].level, a[j].level, b[i].level, b[j].level)

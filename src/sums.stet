@@ -116,3 +116,10 @@ pub proof fn same_sums(a: [Fraction], b: [Fraction]) {
     same_sums(a[..last], b[..last])
   }
 }
+
+pub proof fn positive_sum(terms: [Fraction]) {
+  require terms.size > 0, every term in terms { term.value().top > 0 }
+  claim exact_sum(terms).top > 0
+
+  if terms.size > 1 { positive_sum(terms[..terms.size - 1]) }
+}

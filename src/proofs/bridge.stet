@@ -20,7 +20,11 @@ proof fn pooling_continues(products: [Product]) {
   require every product in products { product.continues() }
   claim products.is_empty() or pooled(products).continues()
 
-  if products.size > 0 { pooling_continues(products[..products.size - 1]) }
+  // Without these steps, a caller's release gives up on this proof.
+  if products.size > 0 {
+    positive_sum(products.map(product => product.before).map(each => each.quantity))
+    positive_sum(products.map(product => product.after).map(each => each.quantity))
+  }
 }
 
 proof fn continuing_make_the_overall(

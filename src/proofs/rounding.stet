@@ -14,6 +14,11 @@ proof fn counts_cents(amount: Rational, cents: Int, scale: Int) {
   claim is_whole(amount, scale) and whole_cents(amount, scale) == cents
 }
 
+proof fn whole_cents_leave_nothing(amount: Rational, scale: Int) {
+  require amount.bottom > 0
+  claim is_whole(amount, scale) == (amount.top * scale % amount.bottom == 0)
+}
+
 proof fn cents_add(a: Rational, b: Rational, x: Int, y: Int, scale: Int) {
   require a.bottom > 0, is_cents(b, y, scale)
   claim is_cents(a.plus(b), x + y, scale) == is_cents(a, x, scale)
@@ -357,6 +362,11 @@ proof fn same_fairness(a: Rational, b: Rational, c: Rational, d: Rational, x: In
 proof fn fair_roundings_agree(a: Rational, b: Rational, x: Int, y: Int, u: Int, v: Int) {
   require a.bottom > 0, b.bottom > 0, is_fair(a, x, b, y), is_fair(a, u, b, v)
   claim ((x - u) - (y - v)).abs() <= 1
+
+  // The two gaps are this many cents apart, and can't both be at their limits.
+  (mine, theirs) = (exact(x - y).minus(a.minus(b)), exact(u - v).minus(a.minus(b)))
+  prove mine.top - theirs.top == ((x - u) - (y - v)) * mine.bottom
+  prove -2 * mine.bottom < mine.top - theirs.top < 2 * mine.bottom
 }
 
 proof fn counts_the_split(rounded: ExactFigures, line: ExactFigures, scale: Int) {
