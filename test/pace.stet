@@ -42,6 +42,22 @@ fn index_from(changes: [Change]) -> IndexSeries<Int> {
   series
 }
 
+// It starts at 1,000. Each day it moves by its change, and then gets that day's deposit.
+pub fn fund_from(changes: [Change], deposit: fn(Int) -> Int) -> IndexSeries<Int> {
+  var fund = IndexSeries([(0, 1_000)])
+  for day, change in changes {
+    fund.add(day + 1, change.apply(fund.level(day)).plus(Fraction.from_int(deposit(day + 1))))
+  }
+
+  fund
+}
+
+// Rebases a series by multiplying each level by the one factor.
+pub fn scaled_by_hand(series: IndexSeries<Int>, base: Int) -> IndexSeries<Int> {
+  factor = Change.between(series.level(base), 100).factor
+  IndexSeries(series.readings.map(reading => (reading.period, reading.level.times(factor))))
+}
+
 // The same index, but below zero on every day except `base`.
 fn in_debt(index: IndexSeries<Int>, base: Int) -> IndexSeries<Int> {
   IndexSeries(index.readings.map(reading => {

@@ -1,0 +1,35 @@
+// Years of daily changes, at full size. Each job has to give these figures, and keep pace with a
+// caller who does it by hand.
+import percentages { Change, Fraction, IndexSeries }
+import ./pace { fund_from, keeps_pace, scaled_by_hand, time_of }
+
+pub data WrongFigures { job: Text, found: Text, expected: Text }
+
+pub fn check(job: Str, found: Str, expected: Str) fails WrongFigures {
+  if found != expected { fail WrongFigures { job, found, expected } }
+}
+
+// Changes of up to 1% either way, from day 1 on, with 15 decimals.
+fn long_changes(days: Size) -> List<Change> {
+  one = 10.pow(15)
+  List.filled_by(days, i => {
+    Change.from_percent(Fraction((i + 1) * 618_033_988_749_893 % (2 * one) - one, one))
+  })
+}
+
+fn levels_on(series: IndexSeries<Int>, days: [Int]) -> Text {
+  days.map(day => series.level(day).to_fixed(4)).join(" ")
+}
+
+fn check_rebasing_a_fund() {
+  job = "rebasing 5,000 days of a fund"
+  fund = fund_from(long_changes(5_000), _ => 10)
+  keeps_pace(job, time_of(() => scaled_by_hand(fund, 0)), () => fund.rebased(0))
+
+  index = fund.rebased(0)
+  check(job, levels_on(index, [2_500, 5_000]), "2558.1314 4885.3386")
+  tenths = fund.readings.map(reading => reading.level.times(Fraction(1, 10)).terms())
+  check(job, "{index.readings.map(reading => reading.level.terms()) == tenths}", "true")
+}
+
+fn main() { check_rebasing_a_fund() }
