@@ -69,6 +69,7 @@ fn in_debt(index: IndexSeries<Int>, base: Int) -> IndexSeries<Int> {
 fn check_series(kind: Str, changes: [Change]) {
   building = time_of(() => index_from(changes))
   index = index_from(changes)
+  fund = fund_from(changes, day => if day % 500 == 3 { 10 } else { 0 })
   for day in [0, changes.size / 2, changes.size] {
     debt = in_debt(index, day)
     newer = IndexSeries([(day, 100), (changes.size + 1, 104)])
@@ -76,7 +77,38 @@ fn check_series(kind: Str, changes: [Change]) {
     keeps_pace("splicing {job}", building, () => index.spliced(newer, day))
     keeps_pace("rebasing {job}", building, () => index.rebased(day))
     keeps_pace("rebasing, below zero, {job}", building, () => debt.rebased(day))
+    keeps_pace("rebasing, with a few deposits, {job}", building, () => fund.rebased(day))
   }
+}
+
+// However a series came about, rescaling it should cost no more than scaling each level by hand.
+fn check_rescaling(kind: Str, series: IndexSeries<Int>) {
+  last = series.readings.size - 1
+  for day in [0, 1, 20, last / 2, last] {
+    by_hand = time_of(() => scaled_by_hand(series, day))
+    keeps_pace("rebasing {kind} on day {day}", by_hand, () => series.rebased(day))
+  }
+
+  // This link makes the factor short, so the job by hand is at its quickest.
+  newer = IndexSeries([(last, series.level(last).times(Fraction(1, 10)))])
+  by_hand = time_of(() => scaled_by_hand(series, 0))
+  keeps_pace("splicing {kind}", by_hand, () => series.spliced(newer, last))
+}
+
+fn check_funds(edit rng: random.Rng) {
+  days = 400
+  changes = float_changes(edit rng, days)
+  for gap in [1, 2, 7] {
+    fund = fund_from(changes, day => if day % gap == 0 { 1 + rng.below(100) } else { 0 })
+    check_rescaling("a fund with a deposit every {gap} days", fund)
+  }
+
+  late = fund_from(changes, day => if day > days / 2 { -1 } else { 0 })
+  check_rescaling("a fund that pays out in its second half", late)
+
+  (one, other) = (index_from(changes), index_from(float_changes(edit rng, days)))
+  both = one.readings.map(mine => (mine.period, mine.level.plus(other.level(mine.period))))
+  check_rescaling("the sum of two indexes", IndexSeries(both))
 }
 
 fn random_share(edit rng: random.Rng, smallest: Int, largest: Int) -> Share {
@@ -118,4 +150,5 @@ fn main() {
   check_chain("rounded", rounded_changes(edit rng, 30_000))
   check_chain("float", float_changes(edit rng, 5_000))
   check_breakdown(edit rng)
+  check_funds(edit rng)
 }
