@@ -82,6 +82,11 @@ pub fn Fraction.to_signed_fixed(self, places: Size, rounding: Round = :half_up) 
 // Returns the numerator and the positive denominator, in lowest terms.
 pub fn Fraction.terms(self) -> (Integer, Integer) { (@numerator, @denominator) }
 
+// Returns how many 64-bit words its terms take, which decides how slow arithmetic on it is.
+internal fn Fraction.length(self) -> Int {
+  @numerator.magnitude.limbs.size + @denominator.magnitude.limbs.size
+}
+
 // Returns -1, 0 or 1, as the number is negative, zero or positive.
 pub fn Fraction.sign(self) -> Int {
   claim result == if @value().top < 0 { -1 } else if @value().top == 0 { 0 } else { 1 }

@@ -5,6 +5,7 @@ import ./amount { Amount }
 import ./change { BaseError, Change, check_base }
 import ./fraction { Fraction }
 import ./rational { Rational, exact, same_is_transitive, same_product }
+import ./scaler { Scaler, is_scaled }
 
 // A case's text is the period at fault, as it prints.
 pub type SeriesError = out_of_order(Text) | missing_period(Text) | empty | ends_too_soon(Text)
@@ -222,27 +223,15 @@ fn scaled<Period: Ordered + Copy + Owned>(
   }
 
   factor = Change.between(readings[anchor].level, target).factor
-
-  // In a series that's built from changes, the levels and the factor are long numbers, and it's
-  // slow to cancel their product. The step from one level to the next is short, so this takes the
-  // same steps from the last level that it moved.
-  var moved = List<Reading<Period>>(), from = Fraction.from_int(1), to = factor
+  var scaler = Scaler(factor), moved = List<Reading<Period>>()
   for at, reading in readings {
-    invariant from.value().top > 0 and is_scaled(to, from, factor)
-    invariant moved.size == at
+    invariant identical(scaler.factor, factor) and moved.size == at
     invariant every i in 0..at {
       identical(moved[i].period, readings[i].period)
         and is_scaled(moved[i].level, readings[i].level, factor)
     }
 
-    step = reading.level.over(from)
-    level = to.times(step)
-    proof a_step_keeps_the_scale(level, reading.level, step, to, from, factor)
-
-    // A step has to start above zero.
-    if reading.level.sign() > 0 { (from, to) = (reading.level, level) }
-    if reading.level.sign() < 0 { (from, to) = (reading.level.negated(), level.negated()) }
-    moved.push(Reading { period: reading.period, level })
+    moved.push(Reading { period: reading.period, level: scaler.scale(reading.level) })
   }
 
   proof scaling_meets_the_target(readings[anchor].level, target, factor, moved[anchor].level)

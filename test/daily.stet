@@ -17,6 +17,11 @@ fn long_changes(days: Size) -> List<Change> {
   })
 }
 
+// The same, with two decimals.
+pub fn short_changes(days: Size) -> List<Change> {
+  List.filled_by(days, i => Change.from_percent(Fraction(37 * (i + 1) % 201 - 100, 100)))
+}
+
 fn levels_on(series: IndexSeries<Int>, days: [Int]) -> Text {
   days.map(day => series.level(day).to_fixed(4)).join(" ")
 }
@@ -32,4 +37,13 @@ fn check_rebasing_a_fund() {
   check(job, "{index.readings.map(reading => reading.level.terms()) == tenths}", "true")
 }
 
-fn main() { check_rebasing_a_fund() }
+fn check_splicing_a_fund() {
+  fund = fund_from(short_changes(5_000), _ => 10)
+  spliced = fund.spliced(IndexSeries([(5_000, 100), (5_001, 101)]), 5_000)
+  check("splicing a fund", levels_on(spliced, [0, 2_500, 5_001]), "2.0668 52.4953 101.0000")
+}
+
+fn main() {
+  check_rebasing_a_fund()
+  check_splicing_a_fund()
+}

@@ -1,30 +1,6 @@
 // Why multiplying every level by one factor does what `scaled` claims.
 part of series
 
-spec fn is_scaled(moved: Fraction, level: Fraction, factor: Fraction) -> Bool {
-  moved.value().same(level.value().times(factor.value()))
-}
-
-proof fn a_step_keeps_the_scale(
-  moved: Fraction,
-  level: Fraction,
-  step: Fraction,
-  to: Fraction,
-  from: Fraction,
-  factor: Fraction,
-) {
-  spec exact_to = from.value().times(factor.value())
-  spec exact_step = level.value().over(from.value())
-
-  require is_scaled(to, from, factor), step.value().same(exact_step)
-  require moved.value().same(to.value().times(step.value()))
-
-  claim is_scaled(moved, level, factor)
-
-  same_product(moved.value(), to.value(), step.value(), exact_to, exact_step)
-  same_is_transitive(moved.value(), exact_to.times(exact_step), level.value().times(factor.value()))
-}
-
 proof fn scaling_meets_the_target(
   level: Fraction,
   target: Fraction,
