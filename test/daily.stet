@@ -1,7 +1,7 @@
 // Years of daily changes, at full size. Each job has to give these figures, and keep pace with a
 // caller who does it by hand.
 import percentages { Change, Fraction, IndexSeries }
-import ./pace { fund_from, keeps_pace, scaled_by_hand, time_of }
+import ./pace { fund_from, index_from, keeps_pace, scaled_by_hand, time_of }
 
 pub data WrongFigures { job: Text, found: Text, expected: Text }
 
@@ -43,7 +43,37 @@ fn check_splicing_a_fund() {
   check("splicing a fund", levels_on(spliced, [0, 2_500, 5_001]), "2.0668 52.4953 101.0000")
 }
 
+fn returns_to_date(index: IndexSeries<Int>, last: Int) -> List<Text> {
+  index.readings.map(reading => index.change(reading.period, last).format(4))
+}
+
+fn chained_backward(changes: [Change]) -> List<Text> {
+  var so_far = Change.unchanged(), returns: List<Text> = [so_far.format(4)]
+  for change in reverse changes {
+    so_far = change.then(so_far)
+    returns.push(so_far.format(4))
+  }
+
+  returns.reversed()
+}
+
+fn check_returns_to_date() {
+  job = "10,000 days' returns to date"
+  changes = long_changes(10_000)
+  index = index_from(changes)
+  var by_hand = List<Text>(), returns = List<Text>()
+  yardstick = time_of(() => { by_hand = chained_backward(changes) })
+  keeps_pace(job, yardstick, () => { returns = returns_to_date(index, 10_000) })
+  check(job, [0, 5_000, 9_999].map(day => returns[day]).join(" "), "-15.6832% -8.3053% -0.6601%")
+  check(job, "{returns == by_hand}", "true")
+
+  for (base, first) in [(0, "100.0000"), (5_000, "108.7502"), (10_000, "118.6003")] {
+    check("rebasing an index on day {base}", levels_on(index.rebased(base), [0]), first)
+  }
+}
+
 fn main() {
   check_rebasing_a_fund()
   check_splicing_a_fund()
+  check_returns_to_date()
 }

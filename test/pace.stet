@@ -36,7 +36,7 @@ fn rounded_changes(edit rng: random.Rng, count: Size) -> List<Change> {
   List.filled_by(count, _ => Change.from_percent(Fraction(rng.below(401) - 200, 100)))
 }
 
-fn index_from(changes: [Change]) -> IndexSeries<Int> {
+pub fn index_from(changes: [Change]) -> IndexSeries<Int> {
   var series = IndexSeries([(0, 100)])
   for day, change in changes { series.add_change(day + 1, change) }
   series
