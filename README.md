@@ -51,7 +51,8 @@ demo/main.stet is a longer program that uses it. To see why revenue or a margin 
 | `Share` | `Share(part, whole)`, `Share.pool(shares)` | `part`, `whole`, `percent()`, `complement()`, `points_to(after)`, `change_to(after)` |
 | `Points` | `Points(amount)` | `amount`, `plus(other)`, `minus(other)`, `negated()` |
 | `Change` | `Change.between(before, after)`, `Change.from_percent(amount)`, `Change.chain(changes)`, `Change.unchanged()` | `factor`, `percent()`, `then(next)`, `reversed()`, `apply(base)` |
-| `IndexSeries<Period>` | `IndexSeries(levels)` | `readings`, `level(period)`, `change(from, to)`, `rebased(base)`, `spliced(newer, link)`, `add(period, level)`, `add_change(period, change)` |
+| `IndexSeries<Period>` | `IndexSeries(levels)` | `readings`, `level(period)`, `change(from, to)`, `changes_to(period)`, `rebased(base)`, `spliced(newer, link)`, `add(period, level)`, `add_change(period, change)` |
+| `ChangeFrom<Period>` | `series.changes_to(period)` has one for each period | `period`, `change()` |
 | `Breakdown` | `Breakdown(groups)` | `before`, `after`, `movement()`, `within`, `mix`, and `drivers`, which has each group's two effects |
 | `Bridge` | `Bridge(before, after)`, from two lists of `Row(name, quantity, amount)` | `total`, `products`, which maps each name to its `Figures`, `contribution(amount)` and `rounded(places)` |
 | `Figures` | A bridge has them | `before`, `after`, `movement()`, `growth()`, `volume`, `mix`, `price`, `new`, `lost`, `other` |
@@ -106,6 +107,33 @@ contributions, but adding the three together takes about 1 s, or 17 s with quant
 Fractions with many unrelated denominators make every product's mix long too, so 2,000 products with
 such quantities take about 40 s. Decimals don't have that cost. Rounding a bridge of 100,000 products
 to cents takes under a second. Its time and memory grow with the number of places, which has no limit.
+
+## Each period's return to date
+`series.changes_to(period)` gives every period's change to that one, oldest first. A period whose level
+is zero or negative is refused by itself, when you ask for its `change()`. The whole call is only
+refused if the series doesn't have the period that you give it.
+
+```stet
+import local/percentages { IndexSeries }
+
+fn main() {
+  profit = IndexSeries([(2021, 80), (2022, 0), (2023, 125), (2024, 100)])
+  for from in profit.changes_to(2024) {
+    change = "{from.change()}" catch reason { "n/a: {reason}" }
+    Console.print("Since {from.period}: {change}")
+  }
+}
+```
+
+```text
+Since 2021: +25.0%
+Since 2022: n/a: a relative change can't start from zero, since every percentage of zero is zero
+Since 2023: -20.0%
+Since 2024: 0.0%
+```
+
+**Don't call `series.change(day, last)` for each day of a long series.** The answers are the same, but
+for an index of 10,000 changes from floats that takes minutes, where `changes_to` takes seconds.
 
 ## How a share's movement is split
 A breakdown is of an overall share. It uses Kitagawa's method, which leaves no third "interaction"
@@ -299,6 +327,8 @@ Index series:
 - A series is built exactly when its periods rise, and gives back the levels that it was given.
 - `add_change` moves the last level by exactly that change, and is refused with its reason if that
   level is zero or negative. A refused `add` or `add_change` leaves the series as it was.
+- `changes_to` lists every period in order, each with just the change or the refusal that `change` gives
+  for it. The call is refused exactly when the period that it's given is missing.
 - Rebasing makes the base period 100, and alters no change between two periods. A splice keeps the
   older ratios up to the link, and has the newer levels from there on. A change across the link is
   the older series' change up to it, followed by the newer one's.

@@ -13,6 +13,7 @@ import ./src/fraction
 import ./src/ledger
 import ./src/points
 import ./src/rational
+import ./src/returns
 import ./src/rounding
 import ./src/series
 import ./src/share
@@ -31,6 +32,7 @@ pub type BaseError = change.BaseError
 // Levels over time, which can be rebased and spliced.
 pub type IndexSeries<Period: Ordered + Shown + Copy + Owned> = series.IndexSeries<Period>
 pub type Reading<Period: Owned> = series.Reading<Period>
+pub type ChangeFrom<Period: Owned> = returns.ChangeFrom<Period>
 pub type SeriesError = series.SeriesError
 
 // What drove a movement in an overall share.

@@ -3,8 +3,8 @@
 part src/proofs/laws
 
 import ./percentages {
-  Amount, Breakdown, Bridge, Change, ExactFigures, Figures, Fraction, Group, IndexSeries, Points,
-  Rational, Row,
+  Amount, BaseError, Breakdown, Bridge, Change, ExactFigures, Figures, Fraction, Group, IndexSeries,
+  Points, Rational, Row,
 }
 import ./src/change { combined_factor }
 import ./src/figures { exact_total, movements_add, same_lines }
@@ -406,6 +406,29 @@ pub fn rebasing_alters_no_change(
   after == before
 }
 
+// Asking for every period's change gives what asking for one does, and refuses no more or less.
+pub fn changes_to_agrees_with_change(series: IndexSeries<Int>, from: Size, to: Size) -> Bool {
+  require from < series.readings.size, to < series.readings.size
+  claim succeeds and result
+
+  (start, end) = (series.readings[from], series.readings[to])
+  proof level_is_found(series, from)
+  proof level_is_found(series, to)
+  listed = series.changes_to(end.period)[from]
+  asked = series.change(start.period, end.period) catch BaseError(reason) {
+    _ = listed.change() catch same_reason { return same_reason == reason }
+    return false
+  }
+
+  found = listed.change()
+  proof same_is_transitive(
+    found.factor.value(),
+    end.level.value().over(start.level.value()),
+    asked.factor.value(),
+  )
+  found == asked
+}
+
 // Across the link, a splice moves by the older series' change up to it, and then the newer one's.
 pub fn a_splice_adds_no_jump(
   older: IndexSeries<Int>,
@@ -488,5 +511,6 @@ fn use_amount<A: Amount + Copy>(amount: A) {
 pub fn use_labels_as_periods(label: Text, change: Change) {
   var series = IndexSeries<Text>([("", 100)])
   series.add_change(label, change)
+  _ = series.changes_to(label)
   _ = series.rebased(label).spliced(series, label).change(label, label)
 }

@@ -186,6 +186,12 @@ pub fn Change.format(self, places: Size, rounding: Round = :half_up) -> Text {
   "{@percent().to_signed_fixed(places, rounding)}%"
 }
 
+pub fn with_factor(take factor: Fraction) -> Change {
+  claim identical(result.factor, old factor)
+
+  Change { factor }
+}
+
 // Refuses an amount that a relative change can't start from.
 pub fn check_base(base: Fraction) fails BaseError {
   if base.sign() == 0 { fail :zero_base }

@@ -137,7 +137,14 @@ pub fn Fraction.over(self, base: Fraction) -> Fraction {
   require base.sign() > 0
   claim result.value().same(@value().over(base.value()))
 
-  @times(Fraction { numerator: base.denominator, denominator: base.numerator })
+  @times(base.reciprocal())
+}
+
+internal fn Fraction.reciprocal(self) -> Fraction {
+  require @sign() > 0
+  claim result.value() == Rational { top: @value().bottom, bottom: @value().top }
+
+  Fraction { numerator: @denominator, denominator: @numerator }
 }
 
 pub fn power_of_ten(exponent: Size) -> Integer {

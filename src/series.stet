@@ -5,6 +5,7 @@ import ./amount { Amount }
 import ./change { BaseError, Change, check_base }
 import ./fraction { Fraction }
 import ./rational { Rational, exact, same_is_transitive, same_product }
+import ./returns { ChangeFrom, measure }
 import ./scaler { Scaler, is_scaled }
 
 // A case's text is the period at fault, as it prints.
@@ -105,6 +106,7 @@ pub fn IndexSeries.level(self, period: Period) -> Fraction fails SeriesError {
 }
 
 // Returns the relative change from one period to another, which may be earlier.
+// To ask this of every period, use `changes_to`.
 pub fn IndexSeries.change(self, from: Period, to: Period) -> Change fails SeriesError | BaseError {
   claim if @level_at(from) is some(start) and @level_at(to) is some(end) {
     if start.top == 0 {
@@ -119,6 +121,32 @@ pub fn IndexSeries.change(self, from: Period, to: Period) -> Change fails Series
   }
 
   Change.between(@level(from), @level(to))
+}
+
+// Returns every period's change to the period `to`, oldest first. Each is what `change` would give,
+// but on a long series this is far quicker than asking for them one by one.
+pub fn IndexSeries.changes_to(self, to: Period) -> List<ChangeFrom<Period>> fails SeriesError {
+  claim if @level_at(to) is some(end) {
+    succeeds and result.size == @readings.size and every i, reading in @readings {
+      identical(result[i].period, reading.period) and result[i].goes(reading.level.value(), end)
+    }
+  } else {
+    fails :missing_period(_)
+  }
+
+  end = @level(to)
+  var scaler = Scaler(end), changes = List<ChangeFrom<Period>>()
+  for at, reading in @readings {
+    invariant identical(scaler.factor, end) and changes.size == at
+    invariant every i in 0..at {
+      identical(changes[i].period, @readings[i].period)
+        and changes[i].goes(@readings[i].level.value(), end.value())
+    }
+
+    changes.push(measure(reading.period, reading.level, edit scaler))
+  }
+
+  changes
 }
 
 // Returns the same series, scaled so that the `base` period is 100.

@@ -107,6 +107,37 @@ test "rebasing scales every level alike, whatever its sign" (levels: [i8], a: u8
   }
 }
 
+test "every period gets its change to one period, or its own refusal" {
+  series = IndexSeries([(1, 80), (2, 0), (3, -5), (4, 100), (5, 125)])
+  changes = series.changes_to(4)
+  expect changes.map(from => from.period) == [1, 2, 3, 4, 5]
+  expect changes[0].change() == Change.from_percent(25)
+  expect changes[1].change() fails :zero_base
+  expect changes[2].change() fails :negative_base
+  expect changes[3].change() == Change.unchanged()
+  expect changes[4].change() == Change.from_percent(-20)
+  expect series.changes_to(6) fails :missing_period("6")
+  expect series_of([]).changes_to(6) fails :missing_period("6")
+}
+
+test "the changes to a period are those found one by one, whatever the signs" (moves: [i8], a: u8) {
+  // A level is long, and follows on from the last unless it's zero or negative.
+  var series = IndexSeries([(0, 1)]), size = Fraction(1, 1)
+  for day, move in moves {
+    size = size.times(Fraction(Int.max_value() - Int(move).abs(), 10.pow(18)))
+    series.add(day + 1, size.times(Fraction.from_int(min(Int(move) / 32 + 2, 1))))
+  }
+
+  to = Int(a) % series.readings.size
+  changes = series.changes_to(to)
+  expect changes.size == series.readings.size
+  for day, from in changes {
+    expect from.period == day
+    expect ("{from.change().factor}" catch reason { "{reason}" })
+      == ("{series.change(day, to).factor}" catch reason { "{reason}" })
+  }
+}
+
 test "a series can be built from changes" {
   var prices = IndexSeries([(2020, 100)])
   prices.add_change(2021, Change.from_percent(10))

@@ -43,10 +43,6 @@ fn check_splicing_a_fund() {
   check("splicing a fund", levels_on(spliced, [0, 2_500, 5_001]), "2.0668 52.4953 101.0000")
 }
 
-fn returns_to_date(index: IndexSeries<Int>, last: Int) -> List<Text> {
-  index.readings.map(reading => index.change(reading.period, last).format(4))
-}
-
 fn chained_backward(changes: [Change]) -> List<Text> {
   var so_far = Change.unchanged(), returns: List<Text> = [so_far.format(4)]
   for change in reverse changes {
@@ -63,7 +59,10 @@ fn check_returns_to_date() {
   index = index_from(changes)
   var by_hand = List<Text>(), returns = List<Text>()
   yardstick = time_of(() => { by_hand = chained_backward(changes) })
-  keeps_pace(job, yardstick, () => { returns = returns_to_date(index, 10_000) })
+  keeps_pace(job, yardstick, () => {
+    returns = index.changes_to(10_000).map(from => from.change().format(4))
+  })
+
   check(job, [0, 5_000, 9_999].map(day => returns[day]).join(" "), "-15.6832% -8.3053% -0.6601%")
   check(job, "{returns == by_hand}", "true")
 

@@ -65,10 +65,6 @@ fn in_debt(index: IndexSeries<Int>, base: Int) -> IndexSeries<Int> {
   }))
 }
 
-fn changes_to(series: IndexSeries<Int>, day: Int) -> List<Change?> {
-  series.readings.map(reading => some(series.change(reading.period, day)) catch _ { none })
-}
-
 // Rescaling an index should cost about as much as building it did, whichever day it's done on. So
 // should measuring every day's change to that one.
 fn check_series(kind: Str, changes: [Change]) {
@@ -83,8 +79,8 @@ fn check_series(kind: Str, changes: [Change]) {
     keeps_pace("rebasing {job}", building, () => index.rebased(day))
     keeps_pace("rebasing, below zero, {job}", building, () => debt.rebased(day))
     keeps_pace("rebasing, with a few deposits, {job}", building, () => fund.rebased(day))
-    keeps_pace("the changes to {job}", building, () => changes_to(index, day))
-    keeps_pace("the changes, with a few deposits, to {job}", building, () => changes_to(fund, day))
+    keeps_pace("the changes to {job}", building, () => index.changes_to(day))
+    keeps_pace("the changes, with a few deposits, to {job}", building, () => fund.changes_to(day))
   }
 }
 
@@ -94,7 +90,7 @@ fn check_rescaling(kind: Str, series: IndexSeries<Int>) {
   for day in [0, 1, 20, last / 2, last] {
     by_hand = time_of(() => scaled_by_hand(series, day))
     keeps_pace("rebasing {kind} on day {day}", by_hand, () => series.rebased(day))
-    keeps_pace("the changes to day {day} of {kind}", by_hand, () => changes_to(series, day))
+    keeps_pace("the changes to day {day} of {kind}", by_hand, () => series.changes_to(day))
   }
 
   // This link makes the factor short, so the job by hand is at its quickest.

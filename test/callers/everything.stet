@@ -29,7 +29,9 @@ fn takes_periods<Period: Ordered + Shown + Copy + Owned>(first: Period, next: Pe
   var series = IndexSeries<Period>([(first, 80)])
   series.add_change(next, Change.from_percent(25))
   joined = series.spliced(series.rebased(first), next)
-  joined.level(next) == Fraction(125, 1) and joined.change(first, next) == Change.from_percent(25)
+  joined.level(next) == Fraction(125, 1)
+    and joined.change(first, next) == Change.from_percent(25)
+    and joined.changes_to(next)[0].change() == Change.from_percent(25)
 }
 
 // A release also proves the package's claims that a caller's own rely on.
