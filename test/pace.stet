@@ -1,6 +1,6 @@
 // Exact numbers grow long, and a careless order of work then takes minutes where seconds would do.
 // Each job here is timed against a plain one of its size, so the machine's speed doesn't matter.
-import percentages { Breakdown, Change, Fraction, Group, IndexSeries, Share }
+import percentages { Breakdown, Bridge, Change, Fraction, Group, IndexSeries, Row, Share }
 import random
 
 // The jobs take up to 5 times as long as their yardsticks, and the rest is room for a busy machine.
@@ -145,6 +145,18 @@ fn check_chain(kind: Str, changes: [Change]) {
   (early, late) = (Change.chain(changes[..half]), Change.chain(changes[half..]))
   joining = time_of(() => early.then(late))
   keeps_pace("a chain of {kind} changes", joining, () => Change.chain(changes))
+}
+
+// Undoes the change that restated `before`, adds up each product's rows, and restates the sums.
+pub fn bridged_by_hand(before: [Row], after: [Row], change: Change) -> Bridge {
+  var sums = Map<Text, Row>()
+  for row in before {
+    edit sum = sums.get_or_insert(row.name, Row(row.name, 0, 0))
+    sum.quantity = sum.quantity.plus(row.quantity)
+    sum.amount = sum.amount.plus(row.amount.over(change.factor))
+  }
+
+  Bridge(sums.map((name, sum) => Row(name, sum.quantity, sum.amount.times(change.factor))), after)
 }
 
 fn main() {
