@@ -159,6 +159,43 @@ pub fn bridged_by_hand(before: [Row], after: [Row], change: Change) -> Bridge {
   Bridge(sums.map((name, sum) => Row(name, sum.quantity, sum.amount.times(change.factor))), after)
 }
 
+// Rows that share a long factor should be added about as fast as it was to put that factor in them.
+fn check_ledger(kind: Str, products: Int, restated: fn(Row, Int) -> Row) {
+  after = List.filled_by(8_000, i => Row("{i % products}", 1 + i % 7, Fraction(1 + i, 100)))
+  var before = List<Row>()
+  restating = time_of(() => {
+    before = List.filled_by(after.size, i => restated(after[i], i))
+  })
+
+  keeps_pace("a bridge of {kind}", restating, () => Bridge(before, after))
+}
+
+fn moved(row: Row, change: Change) -> Row { Row { ..row, amount: row.amount.times(change.factor) } }
+
+fn check_ledgers(edit rng: random.Rng) {
+  decade = Change.chain(rounded_changes(edit rng, 3_650))
+  year = Change.chain(float_changes(edit rng, 365))
+  back = decade.reversed()
+  check_ledger("one restated product", 1, (row, _) => moved(row, decade))
+  check_ledger("rows restated by floats", 5, (row, _) => moved(row, year))
+  check_ledger("rows restated backward", 5, (row, _) => moved(row, back))
+  check_ledger("rows of which a third are restated", 5, (row, i) => {
+    if i % 3 == 0 { moved(row, decade) } else { row }
+  })
+
+  check_ledger("rows restated by two changes", 5, (row, i) => {
+    moved(row, if i % 2 == 0 { decade } else { year })
+  })
+
+  check_ledger("rows with restated quantities", 1, (row, _) => {
+    Row(row.name, row.quantity.times(decade.factor), row.amount)
+  })
+
+  to_date =
+    index_from(rounded_changes(edit rng, 4_000)).changes_to(4_000).map(from => from.change())
+  check_ledger("rows restated from their own days", 1, (row, i) => moved(row, to_date[i / 2]))
+}
+
 fn main() {
   var rng = random.new(1)
   check_series("float", float_changes(edit rng, 2_000))
@@ -167,4 +204,5 @@ fn main() {
   check_chain("float", float_changes(edit rng, 5_000))
   check_breakdown(edit rng)
   check_funds(edit rng)
+  check_ledgers(edit rng)
 }
