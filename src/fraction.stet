@@ -1,9 +1,9 @@
 // Exact fractions of any size, which every other type in the package is built on.
-part sums
+part runs, sums
 
 import big { Integer }
 import decimal
-import ./rational { Rational, exact, same_sum }
+import ./rational { Rational, exact, same_is_transitive, same_sum }
 
 // It's kept in lowest terms so that it stays small, but no answer depends on that.
 pub type Fraction { numerator: Integer, denominator: Integer }
@@ -83,9 +83,7 @@ pub fn Fraction.to_signed_fixed(self, places: Size, rounding: Round = :half_up) 
 pub fn Fraction.terms(self) -> (Integer, Integer) { (@numerator, @denominator) }
 
 // Returns how many 64-bit words its terms take, which decides how slow arithmetic on it is.
-internal fn Fraction.length(self) -> Int {
-  @numerator.magnitude.limbs.size + @denominator.magnitude.limbs.size
-}
+internal fn Fraction.length(self) -> Int { words(@numerator) + words(@denominator) }
 
 // Returns -1, 0 or 1, as the number is negative, zero or positive.
 pub fn Fraction.sign(self) -> Int {

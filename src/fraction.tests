@@ -50,6 +50,28 @@ test "a long sum is in lowest terms too, even if distant terms cancel" {
   expect "{sum(rises + [Fraction(-2, 7)] + falls)}" == "-2/7"
 }
 
+// Denominators of many words. Some divide others, some share a part, and some share nothing.
+fn long_factors() -> List<Fraction> {
+  (x, y) = (Integer.from_int(10).pow(400), Integer.from_int(7).pow(450))
+  bottoms = [x, y, x.mul(y), x.pow(5), Integer.from_int(30).pow(200), Integer.from_int(1)]
+  copy bottoms.map(bottom => reduced(Integer.from_int(11).pow(300), bottom))
+}
+
+test "so is a sum of terms with long denominators" (terms: [(Top, Bottom, u8)]) {
+  (factors, kinds) = (long_factors(), each(1, 2, 6))
+  fractions =
+    terms.map(((top, bottom, kind)) => Fraction(top, bottom).times(factors[Int(kind) % kinds]))
+  expect sum(fractions, batch_size: each(1, 64)).terms() == running_total(fractions).terms()
+}
+
+test "a long denominator cancels, even if only the last term does that" {
+  factor = each(long_factors())
+  parts = List.filled_by(100, i => Fraction(i, 7).times(factor))
+  rest = Fraction(1, 2).minus(running_total(parts))
+  expect "{sum(parts + [rest])}" == "1/2"
+  expect "{sum(parts + parts.map(part => part.negated()))}" == "0"
+}
+
 test "a divisor that isn't positive panics" {
   sim.allow_panics(2)
   divisor = each(0, -2)

@@ -55,14 +55,16 @@ pub fn list_products(before: [Row], after: [Row]) -> List<Product> {
 
   // Without this step, the proof takes a long search.
   prove names.all_distinct(name => name)
-  products = names.map(name => Product {
-    name,
-    before: sales_of(name, earlier),
-    after: sales_of(name, later),
-  })
+
+  var products = List<Product>()
+  for at, name in names {
+    invariant products.map(product => product.name) == names[..at]
+    invariant every product in products { product.is_from(before, after) }
+
+    products.push(Product { name, before: sales_of(name, earlier), after: sales_of(name, later) })
+  }
 
   prove every name: Text { names.has(name) == (earlier.has(name) or later.has(name)) }
-  prove products.map(product => product.name) == names
   products
 }
 

@@ -1,11 +1,25 @@
 // Adds up many fractions. Unrelated denominators make a total very long, and the gcd of two long
 // numbers takes quadratic time. So only short batches are added in lowest terms. Their totals are
 // added without canceling, and what cancels is found at the end, one short factor at a time.
+// Terms that are long already go through runs.stet first.
 part of fraction
 
 type BatchSize = Int where it >= 1
 
 pub fn sum(terms: [Fraction], batch_size: BatchSize = 64) -> Fraction {
+  claim result.value().same(exact_sum(terms))
+
+  if terms.all(term => words(term.denominator) <= short_words) {
+    return sum_in_batches(terms, batch_size)
+  }
+
+  fewer = with_runs_added(terms)
+  total = sum_in_batches(fewer, batch_size)
+  proof same_is_transitive(total.value(), exact_sum(fewer), exact_sum(terms))
+  total
+}
+
+fn sum_in_batches(terms: [Fraction], batch_size: BatchSize) -> Fraction {
   claim result.value().same(exact_sum(terms))
 
   if terms.size <= batch_size { return sum_by_halves(terms) }
