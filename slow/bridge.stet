@@ -3,7 +3,8 @@
 // src/sums.stet or to rounding, with `stet build slow/bridge.stet -o tmp/bridge && tmp/bridge`.
 import percentages { Bridge, Fraction, Row }
 import random
-import /test/pace { keeps_pace, time_of }
+import /test/daily { check }
+import /test/pace { check_subtotal, keeps_pace, time_of }
 
 fn random_ledger(edit rng: random.Rng, largest: Int) -> List<Row> {
   List.filled_by(500_000, i => {
@@ -21,4 +22,8 @@ fn main() {
 
   bridge = Bridge(before, after)
   keeps_pace("rounding it to cents", yardstick, () => bridge.rounded(2))
+
+  (subtotal, total) = check_subtotal(100_000, most_times: 1)
+  check("a subtotal of every product", "{subtotal.terms() == total.terms()}", "true")
+  check("a subtotal of every product", subtotal.to_fixed(2), "-2600922330.32")
 }

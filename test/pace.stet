@@ -15,11 +15,16 @@ pub fn time_of<T, E>(work: fn() -> T fails E) -> Duration fails E {
 }
 
 // A job gets three tries, since one may be held up by another program.
-pub fn keeps_pace<T, E>(job: Str, yardstick: Duration, work: fn() -> T fails E) fails E | TooSlow {
+pub fn keeps_pace<T, E>(
+  job: Str,
+  yardstick: Duration,
+  work: fn() -> T fails E,
+  most_times: Int = most_times_slower,
+) fails E | TooSlow {
   for tries in 1..=3 {
     took = time_of(work)
     Console.print("{job}: {took}, against {yardstick}")
-    if took <= yardstick * most_times_slower { return }
+    if took <= yardstick * most_times { return }
     if tries == 3 { fail TooSlow { job, took, yardstick } }
   }
 }
@@ -196,6 +201,29 @@ fn check_ledgers(edit rng: random.Rng) {
   check_ledger("rows restated from their own days", 1, (row, i) => moved(row, to_date[i / 2]))
 }
 
+fn added(amounts: [Fraction]) -> Fraction {
+  var total = Fraction(0, 1)
+  for amount in amounts { total = total.plus(amount) }
+  total
+}
+
+// Adding up the products' price effects should take less time than their bridge. Returns that
+// subtotal, and the bridge's own total of them.
+pub fn check_subtotal(products: Size, most_times: Int) -> (Fraction, Fraction) {
+  huge = 10.pow(12)
+  before = List.filled_by(products, i => Row("{i}", 1 + i * 618_033_988_749 % huge, 1_000 + i))
+  after = List.filled_by(products, i => Row("{i}", 1 + i * 414_213_562_373 % huge, 2_000 + i))
+
+  var bridge = Bridge([], []), subtotal = Fraction(0, 1)
+  bridging = time_of(() => { bridge = Bridge(before, after) })
+  effects = bridge.products.map((_, product) => product.price)
+  keeps_pace("a subtotal of {products} effects", bridging, () => {
+    subtotal = added(effects)
+  }, most_times)
+
+  (subtotal, bridge.total.price)
+}
+
 fn main() {
   var rng = random.new(1)
   check_series("float", float_changes(edit rng, 2_000))
@@ -205,4 +233,7 @@ fn main() {
   check_breakdown(edit rng)
   check_funds(edit rng)
   check_ledgers(edit rng)
+
+  // This leaves room for a busy machine. slow/bridge.stet leaves none, at full size.
+  _ = check_subtotal(20_000, most_times: 2)
 }
