@@ -22,6 +22,8 @@ None.
     number of cents.
 14. Rounding a rounded bridge again, to as many places or more, changes nothing.
 15. A program that uses the package can be released, with no extra steps.
+16. A list's sum is exactly what I'd get by adding its amounts one at a time, and no percentage can be
+    in the list.
 
 A rounded bridge is a bridge like any other, so rules 10 to 12 hold of it too. They come before an
 effect's being the nearest cent.

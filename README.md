@@ -56,9 +56,12 @@ demo/main.stet is a longer program that uses it. To see why revenue or a margin 
 | `Breakdown` | `Breakdown(groups)` | `before`, `after`, `movement()`, `within`, `mix`, and `drivers`, which has each group's two effects |
 | `Bridge` | `Bridge(before, after)`, from two lists of `Row(name, quantity, amount)` | `total`, `products`, which maps each name to its `Figures`, `contribution(amount)` and `rounded(places)` |
 | `Figures` | A bridge has them | `before`, `after`, `movement()`, `growth()`, `volume`, `mix`, `price`, `new`, `lost`, `other` |
-| `Fraction` | `Fraction(1, 3)`, `Fraction.parse("12.5")`, `Fraction.from_float(x)` | `to_fixed(places)`, `to_float()`, `terms()`, and arithmetic |
+| `Fraction` | `Fraction(1, 3)`, `Fraction.parse("12.5")`, `Fraction.from_float(x)`, `Fraction.sum(amounts)` | `to_fixed(places)`, `to_float()`, `terms()`, and arithmetic |
 
 - An amount or a quantity is an Int, a Decimal or a Fraction. Convert other integers with `Int(n)`.
+- `Fraction.sum(amounts)` adds up a list of amounts exactly, such as a category's effects, and is far
+  quicker than `plus` in a loop. It takes no kind of percentage. An empty list gives zero, though a bare
+  `[]` needs a type, as in `Fraction.sum<Int>([])`.
 - Shares, points and changes have `compare(other)` and `format(places, rounding)`. They print with
   one decimal, and ties round away from zero. Each is rounded by itself, so printed effects may not
   add up in the last digit, though the exact ones do.
@@ -342,6 +345,8 @@ Numbers:
   and so is `Change.from_percent`.
 - Arithmetic on fractions and points, the points between two shares, a share's complement and every
   `compare` are exact.
+- `Fraction.sum` of a list of fractions equals them added one at a time. Summing Ints and Decimals,
+  which it converts first, is only tested.
 
 ### Where the proofs stop
 - They say nothing of a call that panics, or of how long one takes. They trust Stet's standard library

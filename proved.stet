@@ -106,6 +106,27 @@ pub fn a_chain_goes_from_first_to_last(amounts: [Fraction]) -> Bool {
   chained == direct
 }
 
+pub fn a_sum_is_its_amounts_added_one_at_a_time(amounts: [Fraction]) -> Bool {
+  claim result
+
+  var total = Fraction.from_int(0)
+  for at, amount in amounts {
+    invariant total.value().same(exact_sum(amounts[..at]))
+
+    spec earlier = total.value()
+    total = total.plus(amount)
+    proof same_sum(total.value(), earlier, amount.value(), exact_sum(amounts[..at]), amount.value())
+  }
+
+  at_once = Fraction.sum(amounts)
+
+  spec fractions = amounts.map(amount => amount.to_fraction())
+  proof same_sums(fractions, amounts)
+  proof same_is_transitive(at_once.value(), exact_sum(fractions), exact_sum(amounts))
+  proof same_is_transitive(at_once.value(), exact_sum(amounts), total.value())
+  at_once == total
+}
+
 // Breakdown's own claim, as a user would test it.
 pub fn the_effects_add_up_to_the_movement(breakdown: Breakdown) -> Bool {
   claim result

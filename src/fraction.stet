@@ -3,6 +3,7 @@ part runs, sums
 
 import big { Integer }
 import decimal
+import ./amount { Amount }
 import ./rational { Rational, exact, same_is_transitive, same_sum }
 
 // It's kept in lowest terms so that it stays small, but no answer depends on that.

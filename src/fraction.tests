@@ -35,9 +35,19 @@ fn running_total(terms: [Fraction]) -> Fraction {
   total
 }
 
+type Usd = Decimal(2)
+
+expect "{Fraction.sum([Fraction(11, 6), Fraction(-11, 6), Fraction(1, 3), Fraction(1, 6)])}"
+  == "1/2"
+
+expect "{Fraction.sum(List<Fraction>())}" == "0"
+expect "{Fraction.sum<Int>([])}" == "0"
+expect "{Fraction.sum([Int.max_value(), 1])}" == "9223372036854775808"
+expect "{Fraction.sum([Usd(0.10), Usd(0.20)])}" == "3/10"
+
 test "a sum is what adding one term at a time gives, in lowest terms" (terms: [(Top, Bottom)]) {
   fractions = terms.map(((top, bottom)) => Fraction(top, bottom))
-  expect sum(fractions).terms() == running_total(fractions).terms()
+  expect Fraction.sum(fractions).terms() == running_total(fractions).terms()
   expect sum(fractions, batch_size: each(1, 3)).terms() == running_total(fractions).terms()
 }
 

@@ -6,6 +6,12 @@ part of fraction
 
 type BatchSize = Int where it >= 1
 
+// Adds up plain amounts exactly, and gives zero for none. On a long list it's far quicker than
+// `plus`.
+pub fn Fraction.sum<A: Amount>(amounts: [A]) -> Fraction {
+  sum(amounts.map(amount => amount.to_fraction()))
+}
+
 pub fn sum(terms: [Fraction], batch_size: BatchSize = 64) -> Fraction {
   claim result.value().same(exact_sum(terms))
 

@@ -117,6 +117,7 @@ test "a place that takes several types of number asks for an Amount" {
   series.add(2, five)
   expect series == IndexSeries([(1, 5), (2, 5)])
 
+  expect Fraction.sum([five, five]) == Fraction(10, 1)
   expect Row("a", five, five) == Row("a", 5, 5)
   expect Bridge([Row("a", 1, 50)], []).contribution(five) == Points(10)
 }

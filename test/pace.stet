@@ -201,12 +201,6 @@ fn check_ledgers(edit rng: random.Rng) {
   check_ledger("rows restated from their own days", 1, (row, i) => moved(row, to_date[i / 2]))
 }
 
-fn added(amounts: [Fraction]) -> Fraction {
-  var total = Fraction(0, 1)
-  for amount in amounts { total = total.plus(amount) }
-  total
-}
-
 // Adding up the products' price effects should take less time than their bridge. Returns that
 // subtotal, and the bridge's own total of them.
 pub fn check_subtotal(products: Size, most_times: Int) -> (Fraction, Fraction) {
@@ -218,7 +212,7 @@ pub fn check_subtotal(products: Size, most_times: Int) -> (Fraction, Fraction) {
   bridging = time_of(() => { bridge = Bridge(before, after) })
   effects = bridge.products.map((_, product) => product.price)
   keeps_pace("a subtotal of {products} effects", bridging, () => {
-    subtotal = added(effects)
+    subtotal = Fraction.sum(effects)
   }, most_times)
 
   (subtotal, bridge.total.price)

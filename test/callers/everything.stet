@@ -20,6 +20,7 @@ fn takes_amount<A: Amount + Copy>(twelve: A) -> Bool {
   series.add(2, twelve)
   bridge = Bridge([Row("tea", twelve, twelve)], [])
   Points(twelve) == Points(12)
+    and Fraction.sum([twelve, twelve]) == Fraction(24, 1)
     and Change.between(twelve, twelve) == series.change(1, 2)
     and Change.from_percent(twelve).apply(twelve) == Fraction(1344, 100)
     and bridge.contribution(twelve) == Points(100)
