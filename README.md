@@ -95,21 +95,55 @@ A refusal is a failure that you can match on or print:
 | `SeriesError` | `out_of_order(period)`, `missing_period(period)`, `empty`, `ends_too_soon(period)` |
 | `RoundingError` | `amount_too_precise(name)` |
 
-Exact numbers grow with their input. Still, a breakdown of 100,000 groups of up to a million members
-takes a few seconds, and so does a chain of 100,000 two-decimal changes. A series that's built by
-`add_change` is the costliest, since it stays exact however long it is, and each level has the digits
-of all the changes before it. With 10,000 two-decimal changes it needs about 130 MB, and under a
-second to build or rebase. With all of a float's digits it needs five times as much of both, and
-twice the changes need four times as much.
+## What it costs
+Exact numbers grow with their input. The slow step is canceling two long numbers that have little in
+common, which takes four times as long when they're twice as long. The times below are rough, and an
+unoptimized build is three or four times slower.
 
-A bridge of 100,000 products, with 500,000 rows in each period, whole quantities and amounts in
-cents, takes about 4 s if a row's quantity is up to a million, and 25 s if it's as large as an Int
-holds. It needs about 720 MB, with its rows. An unoptimized build is about three times slower.
-The total's volume, mix and price are then very long. They're quick to print, compare or turn into
-contributions, but adding the three together takes about 1 s, or 17 s with quantities of up to 10^12.
-Fractions with many unrelated denominators make every product's mix long too, so 2,000 products with
-such quantities take about 40 s. Decimals don't have that cost. Rounding a bridge of 100,000 products
-to cents takes under a second. Its time and memory grow with the number of places, which has no limit.
+A breakdown of 100,000 groups of up to a million members takes a few seconds, and so does a chain of
+100,000 two-decimal changes.
+
+**A series** that moves by a change each period has long levels, each with the digits of all the changes
+before it. With 10,000 two-decimal changes it needs about 130 MB, and under a second to build or rebase.
+With all of a float's digits it needs five times as much of both, and twice the changes need four times
+as much.
+
+The costliest series is one that's also added to, such as a fund with daily deposits, or the sum of two
+such indexes. Rebasing it, splicing it or calling `changes_to` takes about as long as multiplying each
+level by the one factor. That's quick at an early period, where the factor is short, and slow at a late
+one.
+
+| The job | Two-decimal changes | Changes from floats |
+|-|-|-|
+| Rebasing 5,000 days of a fund with daily deposits, at its first day | under a second | under a second |
+| The same, or a splice, at its last day | 10 s | 3 minutes |
+| Adding two indexes of 5,000 days, level by level | | 1 to 2 minutes |
+| Printing `changes_to(last)`, for an index of 10,000 days | | 5 s |
+| Printing `change(day, last)` for each of those days | 15 s | 2 to 3 minutes |
+| Printing `change(day, day + 365)` for each of them | | 25 s |
+
+**A bridge** of 100,000 products, with 500,000 rows in each period, whole quantities and amounts in
+cents, needs about 720 MB, with its rows. Rounding it to cents takes under a second. That time and
+memory grow with the number of places, which has no limit. The total's volume, mix and price are very
+long. They're quick to print, compare or turn into contributions, but slow to add with `plus`.
+`Fraction.sum` adds the three in under a second.
+
+| A row's quantity | Making the bridge | Adding those three with `plus` |
+|-|-|-|
+| Up to a million | 5 s | 1 s |
+| Up to 10^12 | 12 s | 25 s |
+| From a float | 20 s | 60 to 80 s |
+| As large as an Int holds | 25 s | 100 s |
+
+- `Fraction.sum` of 100,000 products' price effects takes about a quarter of the bridge's time. With
+  quantities of up to 10^12, `plus` in a loop takes about 2 minutes.
+- Rows that were restated by one long change are quick to add up. With ten years of two-decimal daily
+  changes, 100,000 rows of 100 products take about 3 s, and 1.2 GB to hold. But each product's figures
+  are long too, so 10,000 such products take 40 s.
+- Quantities that are fractions with many unrelated denominators make every product's mix long. With
+  denominators of up to a million, 2,000 products take about 20 s and 4,000 take 100 s, and rounding
+  them takes 5 and 10 s. With denominators of up to 1,000, 100,000 products take about 15 s, and 4 s to
+  round. Decimals don't have that cost.
 
 ## Each period's return to date
 `series.changes_to(period)` gives every period's change to that one, oldest first. A period whose level
@@ -365,20 +399,21 @@ Numbers:
 
 ## What's only tested
 - That a program doesn't compile if it adds shares or changes, passes one kind of percentage for
-  another, or puts one in a row. The types keep that rule. test/kinds.tests checks that each place
+  another, or puts one in a row or a sum. The types keep that rule. test/kinds.tests checks that each place
   takes just its own kind, and fails if `Share`, `Points` or `Change` gains a method, a trait or a
   writable field. It doesn't compile a misuse, so it takes Stet's rules for records as given.
 - Printing and the rounding in it, reading text, converting floats, and that fractions are in lowest
   terms.
 - The wording of each refusal, and the period that it names.
 - That a breakdown's formulas are the right split, against a model in floats.
-- The order of a bridge's products, and that the two examples of bridges print what's shown.
+- The order of a bridge's products, and that the examples print what's shown.
 - That a period with a NaN in it is refused.
 - That a program that uses the package can be released. Its release proves some of the package's claims
   again, so the package's own release doesn't show this. test/release.sh, which `stet test --scripts`
   runs, adds the package to a new project for each whole program here and in test/callers/. It releases
   them, and checks what they print. One uses every part of the package. slow/release.sh, which is run by
   hand, does that with an empty cache, and also fails if a proof takes a long search.
-- That large inputs finish (test/large.stet), and that rebasing, splicing, chains and breakdowns keep
-  pace with plainer jobs of their size (test/pace.stet). slow/bridge.stet does the same for making and
-  rounding a bridge of huge quantities, and is run by hand. No test holds them to the figures above.
+- That large inputs finish (test/large.stet), and that rebasing, splicing, `changes_to`, chains,
+  breakdowns, restated ledgers and sums keep pace with plainer jobs of their size (test/pace.stet, and
+  at full size test/daily.stet and test/totals.stet). slow/bridge.stet does the same for making, rounding
+  and subtotaling a bridge of huge quantities, and is run by hand. No test holds them to the times above.

@@ -1,6 +1,6 @@
 // Every quantity is the denominator of a price, so huge ones make the total's effects far longer.
 // That only shows at full size, which is too slow for the gate. Run this after a change to
-// src/sums.stet or to rounding, with `stet build slow/bridge.stet -o tmp/bridge && tmp/bridge`.
+// sums or to rounding, with `stet build slow/bridge.stet -o tmp/bridge && tmp/bridge`.
 import percentages { Bridge, Fraction, Row }
 import random
 import /test/daily { check }
