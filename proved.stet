@@ -84,6 +84,7 @@ pub fn a_chain_goes_from_first_to_last(amounts: [Fraction]) -> Bool {
       if i < amounts.size - 2 { steps[i].factor.value().top > 0 }
     }
 
+    // The steps so far lead from the first amount to this one.
     invariant combined_factor(steps).same(amounts[at].value().over(amounts[0].value()))
 
     spec earlier = combined_factor(steps)
@@ -122,7 +123,6 @@ pub fn a_sum_is_its_amounts_added_one_at_a_time(amounts: [Fraction]) -> Bool {
 
   spec fractions = amounts.map(amount => amount.to_fraction())
   proof same_sums(fractions, amounts)
-  proof same_is_transitive(at_once.value(), exact_sum(fractions), exact_sum(amounts))
   proof same_is_transitive(at_once.value(), exact_sum(amounts), total.value())
   at_once == total
 }
@@ -433,8 +433,6 @@ pub fn changes_to_agrees_with_change(series: IndexSeries<Int>, from: Size, to: S
   claim succeeds and result
 
   (start, end) = (series.readings[from], series.readings[to])
-  proof level_is_found(series, from)
-  proof level_is_found(series, to)
   listed = series.changes_to(end.period)[from]
   asked = series.change(start.period, end.period) catch BaseError(reason) {
     _ = listed.change() catch same_reason { return same_reason == reason }
@@ -442,11 +440,6 @@ pub fn changes_to_agrees_with_change(series: IndexSeries<Int>, from: Size, to: S
   }
 
   found = listed.change()
-  proof same_is_transitive(
-    found.factor.value(),
-    end.level.value().over(start.level.value()),
-    asked.factor.value(),
-  )
   found == asked
 }
 

@@ -17,6 +17,8 @@ fn with_runs_added(terms: [Fraction]) -> List<Fraction> {
   sorted = terms.sorted_by(term => max(words(term.denominator), short_words))
   runs = runs_of(sorted)
   totals = runs.map(run => run.canceled())
+
+  // Neither sorting, joining nor canceling alters the sum.
   proof a_sum_has_no_order(sorted, terms)
   proof same_sums(totals, totals_of(runs))
   proof same_is_transitive(exact_sum(totals), exact_sum(totals_of(runs)), exact_sum(terms))

@@ -21,6 +21,8 @@ pub fn sum(terms: [Fraction], batch_size: BatchSize = 64) -> Fraction {
 
   fewer = with_runs_added(terms)
   total = sum_in_batches(fewer, batch_size)
+
+  // A caller's release proves this again, so it isn't left to a search.
   proof same_is_transitive(total.value(), exact_sum(fewer), exact_sum(terms))
   total
 }
