@@ -9,31 +9,28 @@ None.
 3. A relative change from a zero or negative base is refused with its reason, however I ask for it.
 4. Chained changes give exactly the change from the first amount to the last.
 5. Pooling shares gives the share that I'd get by counting everyone together.
-6. Rebasing an index never alters how much it moved between two periods, and a splice adds no jump.
-7. I can't add relative changes or shares, or use one kind of percentage in place of another. A
-   contribution isn't a relative change, and no percentage can be a row's quantity or amount.
-8. A spliced series always reaches the latest period that either of its two series has.
-9. A refused splice gets a reason that's true of it.
-10. A bridge adds up exactly. Each product's effects make its movement, the products' figures make the
-    total's, and the contributions, by product or by effect, make the total's growth.
-11. Swapping a bridge's two periods only turns each effect's sign, with new and lost trading places.
-12. Splitting a row into several, or reordering the rows, alters no figure.
-13. Rounding never alters an amount before or after, or a product's effect that's already a whole
-    number of cents.
-14. Rounding a rounded bridge again, to as many places or more, changes nothing.
-15. A program that uses the package can be released, with no extra steps.
-16. A list's sum is exactly what I'd get by adding its amounts one at a time, and no percentage can be
-    in the list.
-
-A rounded bridge is a bridge like any other, so rules 10 to 12 hold of it too. They come before an
-effect's being the nearest cent.
+6. Rebasing an index never alters how much it moved between two periods.
+7. A splice adds no jump, and reaches the latest period that either of its two series has. If it's
+   refused, it gets a reason that's true of it.
+8. I can't add relative changes or shares, or use one kind of percentage in place of another. A
+   contribution isn't a relative change, and no percentage can be a row's quantity or amount, or be in
+   a list that I sum.
+9. A list's sum is exactly what I'd get by adding its amounts one at a time.
+10. These hold of every bridge, rounded or not, and come before an effect's being the nearest cent:
+    - It adds up exactly. Each product's effects make its movement, the products' figures make the
+      total's, and the contributions, by product or by effect, make the total's growth.
+    - Swapping its two periods only turns each effect's sign, with new and lost trading places.
+    - Splitting a row into several, or reordering the rows, alters no figure.
+11. Rounding never alters an amount before or after, or a product's effect that's already a whole
+    number of cents. Rounding a rounded bridge again, to as many places or more, changes nothing.
+12. A program that uses the package can be released, with no extra steps.
 
 ## Other rules
 - `==` on shares compares their counts, so 1 of 2 isn't 50 of 100. `compare` goes by percentage.
 - Points can't be added to a share, since the answer would have no counts.
 - A number that rounds to zero prints with no sign, as in "0.0%".
-- An index level may be zero or negative, but can't be a base or a link.
-- A splice whose link is missing, zero or negative gets that reason, even if it also ends too soon.
+- A missing period is refused before a level that's zero or negative. A splice is refused for a missing
+  link, then for the newer series' level there, then for the older one's, and last for ending too soon.
 - A period with a NaN in it is refused as `out_of_order`, even as a series' first.
 - In a breakdown, a group's name is only a label. Two groups with the same name stay separate.
 - In a bridge, names match byte for byte, so "Tea", "tea" and "tea " are three products. A name may
