@@ -38,6 +38,19 @@ test "each period needs members, and a count that fits" {
   expect Breakdown([huge, huge]) fails :too_many
 }
 
+test "the totals of many groups are exact, and in lowest terms" {
+  breakdown = Breakdown(List.filled_by(200, i => {
+    Group { name: "", before: Share(1, i + 1), after: Share(2, i + 3) }
+  }))
+
+  expect breakdown.before == Share(200, 20_100) and breakdown.after == Share(400, 20_500)
+  expect breakdown.within.format(6) == "+0.912983 pp" and breakdown.mix.format(6) == "+0.043212 pp"
+  expect "{breakdown.within.plus(breakdown.mix).amount}" == "7880/8241"
+
+  (top, bottom) = each(breakdown.within, breakdown.mix).amount.terms()
+  expect "{top.magnitude.gcd(bottom.magnitude)}" == "1"
+}
+
 // How many of a group's members are in its part, and how many aren't. Both may be zero.
 data Counts { yes: u32, no: u32 }
 

@@ -36,6 +36,7 @@ fn running_total(terms: [Fraction]) -> Fraction {
 }
 
 type Usd = Decimal(2)
+type Kilos = Decimal(3)
 
 expect "{Fraction.sum([Fraction(11, 6), Fraction(-11, 6), Fraction(1, 3), Fraction(1, 6)])}"
   == "1/2"
@@ -44,6 +45,12 @@ expect "{Fraction.sum(List<Fraction>())}" == "0"
 expect "{Fraction.sum<Int>([])}" == "0"
 expect "{Fraction.sum([Int.max_value(), 1])}" == "9223372036854775808"
 expect "{Fraction.sum([Usd(0.10), Usd(0.20)])}" == "3/10"
+expect "{Fraction.sum([Int.min_value(), Int.min_value()])}" == "-18446744073709551616"
+
+test "a thousand amounts add up to a short fraction" {
+  expect "{Fraction.sum(List.filled_by(1_000, i => Fraction(1, (i + 1) * (i + 2))))}" == "1000/1001"
+  expect "{Fraction.sum(List.filled_by(1_000, i => Kilos.units(i + 1)))}" == "1001/2"
+}
 
 test "a sum is what adding one term at a time gives, in lowest terms" (terms: [(Top, Bottom)]) {
   fractions = terms.map(((top, bottom)) => Fraction(top, bottom))
@@ -109,6 +116,12 @@ expect Fraction.parse("9".repeat(5_001), max_digits: 5_001) is not none
 expect Fraction.from_float(0.1) == Fraction(1, 10)
 expect Fraction.from_float(each(0.0 / 0.0, F64.infinity())) is none
 expect Fraction.parse("1e400")?.to_float() is none
+
+test "an F32 gains digits as it's widened, unless its text is parsed" {
+  tenth: F32 = 0.1
+  expect Fraction.from_float(tenth) == Fraction(10_000_000_149_011_612, 10.pow(17))
+  expect Fraction.parse("{tenth}") == Fraction(1, 10)
+}
 
 test "a finite float comes back unchanged" (x: F64) {
   if x.is_finite() { expect Fraction.from_float(x)?.to_float() == x }

@@ -24,6 +24,10 @@ test "nothing is measured from a level that's zero, negative or missing" {
   expect sales.change(year, 2020) fails SeriesError.missing_period(period) and period == "{year}"
 }
 
+test "a missing period is the reason that's given, even if the change is from zero" {
+  expect IndexSeries([(1, 0), (2, 5)]).change(1, 3) fails SeriesError.missing_period("3")
+}
+
 expect "{SeriesError.out_of_order("Feb")}" == "Feb isn't later than the period before it"
 expect "{SeriesError.missing_period("2019")}" == "the series has no level for 2019"
 expect "{SeriesError.empty}" == "the series has no level for a change to start from"
@@ -120,6 +124,15 @@ test "every period gets its change to one period, or its own refusal" {
   expect series_of([]).changes_to(6) fails :missing_period("6")
 }
 
+test "the changes may be to a level that's zero or negative" {
+  series = IndexSeries([(1, 80), (2, 0), (3, -5), (4, 100), (5, 125)])
+  (to, expected) = each((3, "-106.25% -105.00% -104.00%"), (2, "-100.00% -100.00% -100.00%"))
+  changes = series.changes_to(to)
+  expect [0, 3, 4].map(at => changes[at].change().format(2)).join(" ") == expected
+  expect changes[1].change() fails :zero_base
+  expect changes[2].change() fails :negative_base
+}
+
 test "the changes to a period are those found one by one, whatever the signs" (moves: [i8], a: u8) {
   // A level is long, and follows on from the last unless it's zero or negative.
   var series = IndexSeries([(0, 1)]), size = Fraction(1, 1)
@@ -181,6 +194,20 @@ test "a link has to be above zero in both series" {
   bad = IndexSeries([(1, 50), (2, level), (3, 150)])
   expect good.spliced(bad, 2) fails BaseError(e) and e == reason
   expect bad.spliced(good, 2) fails BaseError(e) and e == reason
+}
+
+test "if it's above zero in neither, the newer series' reason is given" {
+  (old_level, new_level, reason) =
+    each((0, -4, BaseError.negative_base), (-4, 0, BaseError.zero_base))
+  older = IndexSeries([(1, 5), (2, old_level)])
+  newer = IndexSeries([(2, new_level), (3, 8)])
+  expect older.spliced(newer, 2) fails BaseError(e) and e == reason
+}
+
+test "a splice's other levels may be zero or negative" {
+  older = IndexSeries([(1, -10), (2, 0), (3, 50)])
+  newer = IndexSeries([(3, 100), (4, 0), (5, -20)])
+  expect shown(older.spliced(newer, 3)) == "1=-20 2=0 3=100 4=0 5=-20"
 }
 
 test "a splice keeps each side's changes, with no jump" (

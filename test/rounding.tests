@@ -127,6 +127,14 @@ test "two halves of one sign can't both go away from zero" {
   expect describe(Bridge(after, before).rounded(0))[0] == "tea: 4 to 1, volume -2, price -1"
 }
 
+test "rounding in two steps may differ from rounding in one" {
+  exact = Bridge([Row("tea", 3, 2)], [Row("tea", 4, 1)])
+  expect describe(exact)[0] == "tea: 2 to 1, volume 11/24, price -35/24"
+  expect describe(exact.rounded(0))[0] == "tea: 2 to 1, price -1"
+  expect describe(exact.rounded(1))[0] == "tea: 2 to 1, volume 0.5, price -1.5"
+  expect describe(exact.rounded(1).rounded(0))[0] == "tea: 2 to 1, volume 1, price -2"
+}
+
 test "the total is the sum of the rounded products, even if it was whole" {
   names = ["a", "b", "c", "d"]
   exact = Bridge(names.map(name => Row(name, 1, 1)), names.map(name => Row(name, 2, 1)))
