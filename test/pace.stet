@@ -1,67 +1,12 @@
-// Exact numbers grow long, and a careless order of work then takes minutes where seconds would do.
-// Each job here is timed against a plain one of its size, so the machine's speed doesn't matter.
-import percentages { Breakdown, Bridge, Change, Fraction, Group, IndexSeries, Row, Share }
+// Each job here has to keep pace with a plain one of its size.
+import percentages { Breakdown, Bridge, Change, Fraction, IndexSeries, Row }
 import random
-
-// The jobs take up to 5 times as long as their yardsticks, and the rest is room for a busy machine.
-const most_times_slower = 10
-
-pub data TooSlow { job: Text, took: Duration, yardstick: Duration }
-
-pub fn time_of<T, E>(work: fn() -> T fails E) -> Duration fails E {
-  start = Clock.monotonic()
-  _ = work()
-  Clock.monotonic() - start
+import ./timing/checks { keeps_pace, time_of }
+import ./timing/inputs {
+  fund_from, index_from, random_float_changes, random_groups, random_two_decimal_changes,
+  scaled_by_hand,
 }
-
-// A job gets three tries, since one may be held up by another program.
-pub fn keeps_pace<T, E>(
-  job: Str,
-  yardstick: Duration,
-  work: fn() -> T fails E,
-  most_times: Int = most_times_slower,
-) fails E | TooSlow {
-  for tries in 1..=3 {
-    took = time_of(work)
-    Console.print("{job}: {took}, against {yardstick}")
-    if took <= yardstick * most_times { return }
-    if tries == 3 { fail TooSlow { job, took, yardstick } }
-  }
-}
-
-// Changes of up to 2% either way, with all of a float's digits.
-fn float_changes(edit rng: random.Rng, count: Size) -> List<Change> {
-  List.filled_by(count, _ => {
-    Change.from_percent(Fraction.from_float(rng.float() * 4.0 - 2.0) else panic("that's finite"))
-  })
-}
-
-// The same, with two decimals.
-fn rounded_changes(edit rng: random.Rng, count: Size) -> List<Change> {
-  List.filled_by(count, _ => Change.from_percent(Fraction(rng.below(401) - 200, 100)))
-}
-
-pub fn index_from(changes: [Change]) -> IndexSeries<Int> {
-  var series = IndexSeries([(0, 100)])
-  for day, change in changes { series.add_change(day + 1, change) }
-  series
-}
-
-// It starts at 1,000. Each day it moves by its change, and then gets that day's deposit.
-pub fn fund_from(changes: [Change], deposit: fn(Int) -> Int) -> IndexSeries<Int> {
-  var fund = IndexSeries([(0, 1_000)])
-  for day, change in changes {
-    fund.add(day + 1, change.apply(fund.level(day)).plus(Fraction.from_int(deposit(day + 1))))
-  }
-
-  fund
-}
-
-// Rebases a series by multiplying each level by the one factor.
-pub fn scaled_by_hand(series: IndexSeries<Int>, base: Int) -> IndexSeries<Int> {
-  factor = Change.between(series.level(base), 100).factor
-  IndexSeries(series.readings.map(reading => (reading.period, reading.level.times(factor))))
-}
+import ./timing/subtotal { check_subtotal }
 
 // The same index, but below zero on every day except `base`.
 fn in_debt(index: IndexSeries<Int>, base: Int) -> IndexSeries<Int> {
@@ -106,7 +51,7 @@ fn check_rescaling(kind: Str, series: IndexSeries<Int>) {
 
 fn check_funds(edit rng: random.Rng) {
   days = 400
-  changes = float_changes(edit rng, days)
+  changes = random_float_changes(edit rng, days)
   for gap in [1, 2, 7] {
     fund = fund_from(changes, day => if day % gap == 0 { 1 + rng.below(100) } else { 0 })
     check_rescaling("a fund with a deposit every {gap} days", fund)
@@ -115,31 +60,18 @@ fn check_funds(edit rng: random.Rng) {
   late = fund_from(changes, day => if day > days / 2 { -1 } else { 0 })
   check_rescaling("a fund that pays out in its second half", late)
 
-  (one, other) = (index_from(changes), index_from(float_changes(edit rng, days)))
+  (one, other) = (index_from(changes), index_from(random_float_changes(edit rng, days)))
   both = one.readings.map(mine => (mine.period, mine.level.plus(other.level(mine.period))))
   check_rescaling("the sum of two indexes", IndexSeries(both))
-}
-
-fn random_share(edit rng: random.Rng, smallest: Int, largest: Int) -> Share {
-  whole = smallest + rng.below(largest - smallest + 1)
-  Share(rng.below(whole + 1), whole)
-}
-
-fn random_groups(edit rng: random.Rng, smallest: Int, largest: Int) -> List<Group> {
-  List.filled_by(25_000, _ => Group {
-    name: "",
-    before: random_share(edit rng, smallest, largest),
-    after: random_share(edit rng, smallest, largest),
-  })
 }
 
 // Groups of one size have short totals. Unequal ones have long totals, but shouldn't cost much
 // more.
 fn check_breakdown(edit rng: random.Rng) {
-  equal = random_groups(edit rng, 1_000_000, 1_000_000)
+  equal = random_groups(edit rng, 25_000, (1_000_000, 1_000_000))
   yardstick = time_of(() => Breakdown(equal))
   for largest in [1_000, 100_000, 1_000_000] {
-    groups = random_groups(edit rng, 1, largest)
+    groups = random_groups(edit rng, 25_000, (1, largest))
     keeps_pace("a breakdown of groups of up to {largest}", yardstick, () => Breakdown(groups))
   }
 }
@@ -150,18 +82,6 @@ fn check_chain(kind: Str, changes: [Change]) {
   (early, late) = (Change.chain(changes[..half]), Change.chain(changes[half..]))
   joining = time_of(() => early.then(late))
   keeps_pace("a chain of {kind} changes", joining, () => Change.chain(changes))
-}
-
-// Undoes the change that restated `before`, adds up each product's rows, and restates the sums.
-pub fn bridged_by_hand(before: [Row], after: [Row], change: Change) -> Bridge {
-  var sums = Map<Text, Row>()
-  for row in before {
-    edit sum = sums.get_or_insert(row.name, Row(row.name, 0, 0))
-    sum.quantity = sum.quantity.plus(row.quantity)
-    sum.amount = sum.amount.plus(row.amount.over(change.factor))
-  }
-
-  Bridge(sums.map((name, sum) => Row(name, sum.quantity, sum.amount.times(change.factor))), after)
 }
 
 // Rows that share a long factor should be added about as fast as it was to put that factor in them.
@@ -178,8 +98,8 @@ fn check_ledger(kind: Str, products: Int, restated: fn(Row, Int) -> Row) {
 fn moved(row: Row, change: Change) -> Row { Row { ..row, amount: row.amount.times(change.factor) } }
 
 fn check_ledgers(edit rng: random.Rng) {
-  decade = Change.chain(rounded_changes(edit rng, 3_650))
-  year = Change.chain(float_changes(edit rng, 365))
+  decade = Change.chain(random_two_decimal_changes(edit rng, 3_650))
+  year = Change.chain(random_float_changes(edit rng, 365))
   back = decade.reversed()
   check_ledger("one restated product", 1, (row, _) => moved(row, decade))
   check_ledger("rows restated by floats", 5, (row, _) => moved(row, year))
@@ -196,34 +116,18 @@ fn check_ledgers(edit rng: random.Rng) {
     Row(row.name, row.quantity.times(decade.factor), row.amount)
   })
 
-  to_date =
-    index_from(rounded_changes(edit rng, 4_000)).changes_to(4_000).map(from => from.change())
+  to_date = index_from(random_two_decimal_changes(edit rng, 4_000))
+    .changes_to(4_000)
+    .map(from => from.change())
   check_ledger("rows restated from their own days", 1, (row, i) => moved(row, to_date[i / 2]))
-}
-
-// Adding up the products' price effects should take less time than their bridge. Returns that
-// subtotal, and the bridge's own total of them.
-pub fn check_subtotal(products: Size, most_times: Int) -> (Fraction, Fraction) {
-  huge = 10.pow(12)
-  before = List.filled_by(products, i => Row("{i}", 1 + i * 618_033_988_749 % huge, 1_000 + i))
-  after = List.filled_by(products, i => Row("{i}", 1 + i * 414_213_562_373 % huge, 2_000 + i))
-
-  var bridge = Bridge([], []), subtotal = Fraction(0, 1)
-  bridging = time_of(() => { bridge = Bridge(before, after) })
-  effects = bridge.products.map((_, product) => product.price)
-  keeps_pace("a subtotal of {products} effects", bridging, () => {
-    subtotal = Fraction.sum(effects)
-  }, most_times)
-
-  (subtotal, bridge.total.price)
 }
 
 fn main() {
   var rng = random.new(1)
-  check_series("float", float_changes(edit rng, 2_000))
-  check_series("rounded", rounded_changes(edit rng, 4_000))
-  check_chain("rounded", rounded_changes(edit rng, 30_000))
-  check_chain("float", float_changes(edit rng, 5_000))
+  check_series("float", random_float_changes(edit rng, 2_000))
+  check_series("two-decimal", random_two_decimal_changes(edit rng, 4_000))
+  check_chain("two-decimal", random_two_decimal_changes(edit rng, 30_000))
+  check_chain("float", random_float_changes(edit rng, 5_000))
   check_breakdown(edit rng)
   check_funds(edit rng)
   check_ledgers(edit rng)
