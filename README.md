@@ -413,7 +413,7 @@ Numbers:
   runs, adds the package to a new project for each whole program here and in test/callers/. It releases
   them, and checks what they print. One uses every part of the package. slow/release.sh, which is run by
   hand, does that with an empty cache, and also fails if a proof takes a long search.
-- That large inputs finish (test/large.stet), and that rebasing, splicing, `changes_to`, chains,
-  breakdowns, restated ledgers and sums keep pace with plainer jobs of their size (test/pace.stet, and
-  at full size test/daily.stet and test/totals.stet). slow/bridge.stet does the same for making, rounding
-  and subtotaling a bridge of huge quantities, and is run by hand. No test holds them to the times above.
+- That large inputs finish, and that rebasing, splicing, `changes_to`, chains, breakdowns, restated
+  ledgers and sums keep pace with plainer jobs of their size (test/time_*.stet). slow/bridge.stet does the
+  same for making, rounding and subtotaling a bridge of huge quantities, and is run by hand. No test holds
+  them to the times above.

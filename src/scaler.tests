@@ -42,7 +42,7 @@ fn steps_taken(deposit_gap: Int) -> Int {
   steps
 }
 
-// A wasted step only doubles such a level's time, which is too little for test/pace.stet to see.
+// A wasted step only doubles such a level's time, which is too little for a timing program to see.
 test "steps are taken if most are short, and seldom if all are long" {
   expect steps_taken(deposit_gap: 10) >= 290
   expect steps_taken(deposit_gap: 1) <= 45

@@ -1,6 +1,6 @@
-// The inputs that more than one timing program uses. A known input comes from a formula, so that a
-// job's figures can be written down.
-import percentages { Change, Fraction, Group, IndexSeries, Row, Share }
+// The changes and ledgers that the timing programs share. A known input comes from a formula, so
+// that a job's figures can be written down.
+import percentages { Change, Fraction, Row }
 import random
 
 type Usd = Decimal(2)
@@ -35,42 +35,6 @@ pub fn known_fifteen_decimal_changes(count: Size) -> List<Change> {
   one = 10.pow(15)
   List.filled_by(count, i => {
     Change.from_percent(Fraction((i + 1) * 618_033_988_749_893 % (2 * one) - one, one))
-  })
-}
-
-// It's 100 on day 0, and each day it moves by its change.
-pub fn index_from(changes: [Change]) -> IndexSeries<Int> {
-  var series = IndexSeries([(0, 100)])
-  for day, change in changes { series.add_change(day + 1, change) }
-  series
-}
-
-// It starts at 1,000. Each day it moves by its change, and then gets that day's deposit.
-pub fn fund_from(changes: [Change], deposit: fn(Int) -> Int) -> IndexSeries<Int> {
-  var fund = IndexSeries([(0, 1_000)])
-  for day, change in changes {
-    fund.add(day + 1, change.apply(fund.level(day)).plus(Fraction.from_int(deposit(day + 1))))
-  }
-
-  fund
-}
-
-// Rebases a series by multiplying each level by the one factor.
-pub fn scaled_by_hand(series: IndexSeries<Int>, base: Int) -> IndexSeries<Int> {
-  factor = Change.between(series.level(base), 100).factor
-  IndexSeries(series.readings.map(reading => (reading.period, reading.level.times(factor))))
-}
-
-fn random_share(edit rng: random.Rng, members: Limits) -> Share {
-  whole = random_int(edit rng, members)
-  Share(rng.below(whole + 1), whole)
-}
-
-pub fn random_groups(edit rng: random.Rng, count: Size, members: Limits) -> List<Group> {
-  List.filled_by(count, i => Group {
-    name: "{i}",
-    before: random_share(edit rng, members),
-    after: random_share(edit rng, members),
   })
 }
 
