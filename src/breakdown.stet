@@ -2,7 +2,7 @@
 // Kitagawa's method (1955).
 part proofs/breakdown
 
-import ./fraction { Fraction }
+import ./fraction { Fraction, exact_sum, sum_by_halves }
 import ./means { mean, mean_times_shift, midpoint, product_rule }
 import ./points { Points }
 import ./rational {
@@ -38,13 +38,11 @@ pub spec fn total(within: Points, mix: Points) -> Rational {
 }
 
 pub spec fn total_within(drivers: [Driver]) -> Rational {
-  last = drivers.last() else return exact(0)
-  total_within(drivers[..drivers.size - 1]).plus(last.within.amount.value())
+  exact_sum(drivers.map(driver => driver.within.amount))
 }
 
 pub spec fn total_mix(drivers: [Driver]) -> Rational {
-  last = drivers.last() else return exact(0)
-  total_mix(drivers[..drivers.size - 1]).plus(last.mix.amount.value())
+  exact_sum(drivers.map(driver => driver.mix.amount))
 }
 
 Breakdown is Equal
@@ -93,25 +91,11 @@ pub fn Breakdown.new(groups: [Group]) -> Breakdown fails CountError {
     drivers.push(driver)
   }
 
-  (within, mix) = add_up(drivers)
+  // Groups' sizes tend to share their factors, which keeps these totals short enough for halves.
+  within = Points(sum_by_halves(drivers.map(driver => driver.within.amount)))
+  mix = Points(sum_by_halves(drivers.map(driver => driver.mix.amount)))
   proof everyone_contributes_the_movement(overall, all, drivers, within, mix)
   Breakdown { before, after, within, mix, drivers }
-}
-
-// Returns the total within and mix effects. It adds by halves, since a running total grows long,
-// and would be gone through again for every group.
-fn add_up(drivers: [Driver]) -> (Points, Points) {
-  claim are_totals(result, drivers)
-  decreases drivers.size
-
-  if drivers.is_empty() { return (Points(0), Points(0)) }
-  if drivers.size == 1 { return (drivers[0].within, drivers[0].mix) }
-
-  half = drivers.size / 2
-  (early, late) = (add_up(drivers[..half]), add_up(drivers[half..]))
-  both = (early.0.plus(late.0), early.1.plus(late.1))
-  proof halves_make_the_totals(drivers, half, early, late, both)
-  both
 }
 
 // Returns how far the overall share moved.

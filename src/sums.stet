@@ -47,8 +47,11 @@ pub spec fn exact_sum(terms: [Fraction]) -> Rational {
   exact_sum(terms[..terms.size - 1]).plus(last.value())
 }
 
-// A running total would grow long, and be gone through again for every term.
-fn sum_by_halves(terms: [Fraction]) -> Fraction {
+// Adds in lowest terms all the way, as `sum` does within a batch. A running total would grow long,
+// and be gone through again for every term. If the denominators share most of their factors, as a
+// breakdown's do, then canceling keeps each half short, and this takes up to a third less time than
+// `sum`. If they don't, it can take many times longer.
+pub fn sum_by_halves(terms: [Fraction]) -> Fraction {
   claim result.value().same(exact_sum(terms))
   decreases terms.size
 

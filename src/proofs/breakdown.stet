@@ -95,6 +95,11 @@ spec fn all_effects(drivers: [Driver]) -> Rational {
   total_within(drivers).plus(total_mix(drivers))
 }
 
+proof fn one_more_driver(drivers: [Driver], driver: Driver) {
+  claim total_within(drivers + [driver]) == total_within(drivers).plus(driver.within.amount.value())
+  claim total_mix(drivers + [driver]) == total_mix(drivers).plus(driver.mix.amount.value())
+}
+
 proof fn contributions_add(
   overall: Overall,
   groups: [Group],
@@ -111,6 +116,7 @@ proof fn contributions_add(
   (earlier, latest) = (all_effects(drivers), total(driver.within, driver.mix))
   (so_far, mine) =
     (overall.contribution(tally(groups[..at])), overall.contribution(groups[at].tally()))
+  one_more_driver(drivers, driver)
   prove both == earlier.plus(latest)
   same_sum(both, earlier, latest, so_far, mine)
   contribution_is_linear(overall, tally(groups[..at]), groups[at].tally(), tally(groups[..at + 1]))
@@ -143,7 +149,9 @@ proof fn everyone_contributes_the_movement(
   spec after = Rational { top: 100 * all.part_after, bottom: all.whole_after }
 
   require all.whole_before == overall.before.whole, all.whole_after == overall.after.whole
-  require all_effects(drivers).same(overall.contribution(all)), are_totals((within, mix), drivers)
+  require all_effects(drivers).same(overall.contribution(all))
+  require within.amount.value().same(total_within(drivers))
+  require mix.amount.value().same(total_mix(drivers))
 
   claim total(within, mix).same(after.minus(before))
 
@@ -157,52 +165,6 @@ proof fn everyone_contributes_the_movement(
   )
   same_is_transitive(both, all_effects(drivers), overall.contribution(all))
   prove overall.contribution(all).same(after.minus(before))
-}
-
-// Why adding by halves gives the same totals as adding in order.
-
-spec fn are_totals(totals: (Points, Points), drivers: [Driver]) -> Bool {
-  totals.0.amount.value().same(total_within(drivers))
-    and totals.1.amount.value().same(total_mix(drivers))
-}
-
-proof fn totals_split(drivers: [Driver], at: Int) {
-  require 0 <= at <= drivers.size
-  claim total_within(drivers) == total_within(drivers[..at]).plus(total_within(drivers[at..]))
-  claim total_mix(drivers) == total_mix(drivers[..at]).plus(total_mix(drivers[at..]))
-
-  if at < drivers.size { totals_split(drivers[..drivers.size - 1], at) }
-}
-
-proof fn halves_make_the_totals(
-  drivers: [Driver],
-  half: Int,
-  early: (Points, Points),
-  late: (Points, Points),
-  both: (Points, Points),
-) {
-  require 0 <= half <= drivers.size
-  require are_totals(early, drivers[..half]), are_totals(late, drivers[half..])
-  require both.0.amount.value().same(total(early.0, late.0))
-  require both.1.amount.value().same(total(early.1, late.1))
-  claim are_totals(both, drivers)
-
-  (first, rest) = (drivers[..half], drivers[half..])
-  totals_split(drivers, half)
-  same_sum(
-    both.0.amount.value(),
-    early.0.amount.value(),
-    late.0.amount.value(),
-    total_within(first),
-    total_within(rest),
-  )
-  same_sum(
-    both.1.amount.value(),
-    early.1.amount.value(),
-    late.1.amount.value(),
-    total_mix(first),
-    total_mix(rest),
-  )
 }
 
 // Why each group's effects are those of the formulas. A lead is a percentage less the baseline, so
