@@ -6,7 +6,8 @@ import decimal
 import ./amount { Amount }
 import ./rational { Rational, exact, same_is_transitive, same_sum }
 
-// It's kept in lowest terms so that it stays small, but no answer depends on that.
+// It's always in lowest terms, so that it stays small. Only its text and `terms` would show if it
+// weren't.
 pub type Fraction { numerator: Integer, denominator: Integer }
   claim @denominator.value() > 0
 
@@ -85,6 +86,8 @@ pub fn Fraction.terms(self) -> (Integer, Integer) { (@numerator, @denominator) }
 
 // Returns how many 64-bit words its terms take, which decides how slow arithmetic on it is.
 internal fn Fraction.length(self) -> Int { words(@numerator) + words(@denominator) }
+
+fn words(n: Integer) -> Int { n.magnitude.limbs.size }
 
 // Returns -1, 0 or 1, as the number is negative, zero or positive.
 pub fn Fraction.sign(self) -> Int {

@@ -6,8 +6,6 @@ part of fraction
 // A gcd is quick if either of its numbers has no more than this many words.
 const short_words = 8
 
-fn words(n: Integer) -> Int { n.magnitude.limbs.size }
-
 // Returns a list with the same sum, in which each run is one term.
 fn with_runs_added(terms: [Fraction]) -> List<Fraction> {
   claim exact_sum(result).same(exact_sum(terms))
@@ -16,65 +14,106 @@ fn with_runs_added(terms: [Fraction]) -> List<Fraction> {
   // neighbors may cancel.
   sorted = terms.sorted_by(term => max(words(term.denominator), short_words))
   runs = runs_of(sorted)
-  totals = runs.map(run => run.canceled())
+
+  // The prover can't follow this as a `map`.
+  var totals = List<Fraction>()
+  for at, run in runs {
+    invariant totals.size == at
+    invariant every i in 0..at { totals[i].value().same(runs[i].value()) }
+
+    totals.push(run.canceled())
+  }
 
   // Neither sorting, joining nor canceling alters the sum.
   proof a_sum_has_no_order(sorted, terms)
-  proof same_sums(totals, totals_of(runs))
-  proof same_is_transitive(exact_sum(totals), exact_sum(totals_of(runs)), exact_sum(terms))
+  proof canceling_keeps_the_sum(totals, runs)
+  proof same_is_transitive(exact_sum(totals), sum_of(runs), exact_sum(terms))
   totals
 }
 
-// What some neighboring terms add up to.
-type Run { total: Fraction, is_canceled: Bool }
+// What some neighboring terms add up to. It isn't a Fraction, since it needn't be in lowest terms.
+type Run { top: Integer, bottom: Integer, is_canceled: Bool }
+  claim @bottom.value() > 0
+
+fn Run.of(term: Fraction) -> Run {
+  Run { top: term.numerator, bottom: term.denominator, is_canceled: true }
+}
 
 fn Run.canceled(self) -> Fraction {
-  claim result.value().same(@total.value())
+  claim result.value().same(@value())
 
-  if @is_canceled { @total } else { reduced(@total.numerator, @total.denominator) }
+  if not @is_canceled { return reduced(@top, @bottom) }
+  Fraction { numerator: @top, denominator: @bottom }
 }
 
 // Returns none if the denominators are long and have little in common.
 fn Run.joined(self, next: Run) -> Run? {
-  claim if result is some(both) {
-    both.total.value().same(@total.value().plus(next.total.value()))
-  }
+  claim if result is some(both) { both.value().same(@value().plus(next.value())) }
 
-  (a, b) = (@total, next.total)
-  (mine, theirs, common) = cancel(a.denominator, b.denominator)
+  (mine, theirs, common) = cancel(@bottom, next.bottom)
   if min(words(mine), words(theirs)) > max(words(common), short_words) { return none }
 
-  // `plus` only has to cancel what they share, so it's the quicker way if that's a small part.
-  if words(common) <= max((words(mine) + words(theirs)) / 3, short_words) {
-    return Run { total: a.plus(b), is_canceled: @is_canceled and next.is_canceled }
+  top = @top.mul(theirs).add(next.top.mul(mine))
+  if not is_worth_canceling_now(words(common), words(mine) + words(theirs)) {
+    return Run { top, bottom: @bottom.mul(theirs), is_canceled: false }
   }
 
-  numerator = a.numerator.mul(theirs).add(b.numerator.mul(mine))
-  Run { total: Fraction { numerator, denominator: a.denominator.mul(theirs) }, is_canceled: false }
+  // As in `plus`, this leaves the total in lowest terms if both runs were.
+  (smaller_top, rest, _) = cancel(top, common)
+  is_canceled = @is_canceled and next.is_canceled
+  Run { top: smaller_top, bottom: mine.mul(theirs).mul(rest), is_canceled }
+}
+
+// Canceling now takes a gcd with just the words that two denominators share, and canceling later
+// takes one with all of them. Shared words that are a third of the others are a quarter of the
+// whole, so their gcd costs about a sixteenth as much, which is little enough to pay at each join.
+fn is_worth_canceling_now(shared_words: Int, other_words: Int) -> Bool {
+  shared_words <= max(other_words / 3, short_words)
 }
 
 fn runs_of(terms: [Fraction]) -> List<Run> {
-  claim exact_sum(totals_of(result)).same(exact_sum(terms))
+  claim sum_of(result).same(exact_sum(terms))
   decreases terms.size
 
-  if terms.size <= 1 {
-    return terms.map(term => Run { total: term, is_canceled: true })
-  }
+  if terms.size <= 1 { return terms.map(term => Run.of(term)) }
 
   half = terms.size / 2
   (early, late) = (runs_of(terms[..half]), runs_of(terms[half..]))
-  spec halves = (exact_sum(totals_of(early)), exact_sum(totals_of(late)))
+  spec halves = (sum_of(early), sum_of(late))
   if early is [first] and late is [second] and first.joined(second) is some(both) {
-    proof halves_make_the_sum(terms, half, halves.0, halves.1, both.total.value())
+    proof halves_make_the_sum(terms, half, halves.0, halves.1, both.value())
     return [both]
   }
 
-  proof sum_splits(totals_of(early) + totals_of(late), early.size)
-  proof halves_make_the_sum(terms, half, halves.0, halves.1, exact_sum(totals_of(early + late)))
+  proof runs_split(early + late, early.size)
+  proof halves_make_the_sum(terms, half, halves.0, halves.1, sum_of(early + late))
   early + late
 }
 
-spec fn totals_of(runs: [Run]) -> [Fraction] { runs.map(run => run.total) }
+spec fn Run.value(self) -> Rational { Rational { top: @top.value(), bottom: @bottom.value() } }
+
+spec fn sum_of(runs: [Run]) -> Rational {
+  claim result.bottom > 0
+
+  last = runs.last() else return exact(0)
+  sum_of(runs[..runs.size - 1]).plus(last.value())
+}
+
+proof fn runs_split(runs: [Run], at: Int) {
+  require 0 <= at <= runs.size
+  claim sum_of(runs) == sum_of(runs[..at]).plus(sum_of(runs[at..]))
+
+  if at < runs.size { runs_split(runs[..runs.size - 1], at) }
+}
+
+proof fn canceling_keeps_the_sum(totals: [Fraction], runs: [Run]) {
+  require totals.size == runs.size, every i, total in totals { total.value().same(runs[i].value()) }
+  claim exact_sum(totals).same(sum_of(runs))
+
+  if runs.size > 0 {
+    canceling_keeps_the_sum(totals[..runs.size - 1], runs[..runs.size - 1])
+  }
+}
 
 proof fn a_sum_has_no_order(a: [Fraction], b: [Fraction]) {
   require is_permutation(a, b)

@@ -6,13 +6,19 @@ part of fraction
 
 type BatchSize = Int where it >= 1
 
+// Any size gives the same sum. This one is a round number from the range, about 16 to 1,000, in
+// which sums take much the same time. Smaller batches leave too much uncanceled, and larger ones
+// have slow gcds of their own.
+const usual_batch_size = 64
+
 // Adds up plain amounts exactly, and gives zero for none. On a long list it's far quicker than
 // `plus`.
 pub fn Fraction.sum<A: Amount>(amounts: [A]) -> Fraction {
   sum(amounts.map(amount => amount.to_fraction()))
 }
 
-pub fn sum(terms: [Fraction], batch_size: BatchSize = 64) -> Fraction {
+// Only tests set `batch_size`, so that a short list is split into several batches too.
+pub fn sum(terms: [Fraction], batch_size: BatchSize = usual_batch_size) -> Fraction {
   claim result.value().same(exact_sum(terms))
 
   if terms.all(term => words(term.denominator) <= short_words) {
