@@ -162,7 +162,9 @@ pub fn IndexSeries.rebased(self, base: Period) -> IndexSeries<Period>
     }
   }
 
-  IndexSeries { readings: scaled(@readings, @position(base), Fraction.from_int(100)) }
+  anchor = @position(base)
+  check_base(@readings[anchor].level)
+  IndexSeries { readings: scaled(@readings, anchor, Fraction.from_int(100)) }
 }
 
 // Joins this series to a newer one at a period that both have. From `link` on, the levels are the
@@ -201,14 +203,14 @@ pub fn IndexSeries.spliced(self, newer: IndexSeries<Period>, link: Period) -> In
   // The latest readings are never lost, whichever series has them.
   claim if succeeds { result.reaches_end_of(self) and result.reaches_end_of(newer) }
 
+  // The first of these reasons that's true is the one that's given. Later changes are measured from
+  // the newer level at the link, so it's a base too.
   (end, start) = (@position(link), newer.position(link))
-
-  // Later changes are measured from the newer level, so it's a base too.
   check_base(newer.readings[start].level)
-  history = scaled(@readings[..end + 1], end, newer.readings[start].level)
-
-  // This comes last, since `scaled` may refuse the link, and that reason takes priority.
+  check_base(@readings[end].level)
   if newer.last_period() < @last_period() { fail SeriesError.ends_too_soon("{@last_period()}") }
+
+  history = scaled(@readings[..end + 1], end, newer.readings[start].level)
   IndexSeries { readings: history + newer.readings[start + 1..] }
 }
 
@@ -239,18 +241,11 @@ fn scaled<Period: Ordered + Copy + Owned>(
   readings: [Reading<Period>],
   anchor: Size,
   target: Fraction,
-) -> List<Reading<Period>> fails BaseError {
-  require anchor < readings.size
-  claim succeeds == (readings[anchor].level.value().top > 0)
-  claim if fails reason {
-    (reason is :zero_base) == (readings[anchor].level.value().top == 0)
-  }
+) -> List<Reading<Period>> {
+  require anchor < readings.size, readings[anchor].level.sign() > 0
+  claim moves_like(result, readings) and result[anchor].level.value().same(target.value())
 
-  claim if succeeds {
-    moves_like(result, readings) and result[anchor].level.value().same(target.value())
-  }
-
-  factor = Change.between(readings[anchor].level, target).factor
+  factor = target.over(readings[anchor].level)
   var scaler = Scaler(factor), moved = List<Reading<Period>>()
   for at, reading in readings {
     invariant identical(scaler.factor, factor) and moved.size == at
