@@ -186,6 +186,8 @@ pub fn Change.format(self, places: Size, rounding: Round = :half_up) -> Text {
   "{@percent().to_signed_fixed(places, rounding)}%"
 }
 
+// For returns.stet, which has a quicker way than `between` to find many factors. It isn't a method,
+// so that it stays out of users' reach.
 pub fn with_factor(take factor: Fraction) -> Change {
   claim identical(result.factor, old factor)
 

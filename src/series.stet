@@ -5,7 +5,7 @@ import ./amount { Amount }
 import ./change { BaseError, Change, check_base }
 import ./fraction { Fraction }
 import ./rational { Rational, exact, same_is_transitive, same_product }
-import ./returns { ChangeFrom, measure }
+import ./returns { ChangeFrom, changes_to_level }
 import ./scaler { Scaler, is_scaled }
 
 // A case's text is the period at fault, as it prints.
@@ -134,19 +134,7 @@ pub fn IndexSeries.changes_to(self, to: Period) -> List<ChangeFrom<Period>> fail
     fails :missing_period(_)
   }
 
-  end = @level(to)
-  var scaler = Scaler(end), changes = List<ChangeFrom<Period>>()
-  for at, reading in @readings {
-    invariant identical(scaler.factor, end) and changes.size == at
-    invariant every i in 0..at {
-      identical(changes[i].period, @readings[i].period)
-        and changes[i].goes(@readings[i].level.value(), end.value())
-    }
-
-    changes.push(measure(reading.period, reading.level, edit scaler))
-  }
-
-  changes
+  changes_to_level(@readings, @level(to))
 }
 
 // Returns the same series, scaled so that the `base` period is 100.
