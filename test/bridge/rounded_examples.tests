@@ -1,34 +1,8 @@
 // Examples of rounded bridges.
-import percentages { Bridge, Change, Figures, Fraction, Points, RoundingError, Row }
+import percentages { Bridge, Change, Fraction, Points, RoundingError, Row }
+import ./helpers { describe, effects, number }
 
-fn number(text: Str) -> Fraction { Fraction.parse(text) else panic("that's a number") }
 fn row(name: Str, quantity: Str, amount: Str) -> Row { Row(name, number(quantity), number(amount)) }
-
-fn effects(line: Figures) -> List<Fraction> {
-  [line.volume, line.mix, line.price, line.new, line.lost, line.other]
-}
-
-// Writes a number as a decimal, or as a fraction if that would round it.
-fn written(figure: Fraction) -> Text {
-  decimal = figure.to_fixed(9).without_trailing_zeros()
-  if number(decimal) == figure { decimal } else { "{figure}" }
-}
-
-// A line's amounts, and the effects that aren't zero.
-fn describe_line(name: Str, line: Figures) -> Text {
-  labels = ["volume", "mix", "price", "new", "lost", "other"]
-  var text = "{name}: {written(line.before)} to {written(line.after)}"
-  for i, effect in effects(line) {
-    if effect.sign() != 0 { text += ", {labels[i]} {written(effect)}" }
-  }
-
-  text
-}
-
-fn describe(bridge: Bridge) -> List<Text> {
-  lines = bridge.products.map((name, line) => describe_line(name, line))
-  lines + [describe_line("total", bridge.total)]
-}
 
 fn cafe() -> Bridge {
   before = [

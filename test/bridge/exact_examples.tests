@@ -1,24 +1,8 @@
-import ./change { Change }
-import ./series { IndexSeries }
+// Examples of exact bridges.
+import percentages { Bridge, Change, Fraction, IndexSeries, Points, Row }
+import ./helpers { describe, effects }
 
 type Usd = Decimal(2)
-
-fn Figures.effects(self) -> List<Fraction> { [@volume, @mix, @price, @new, @lost, @other] }
-
-// A line's amounts and the effects that aren't zero, all exactly.
-fn Figures.describe(self) -> Text {
-  names = ["volume", "mix", "price", "new", "lost", "other"]
-  var text = "{@before} to {@after}"
-  for i, effect in @effects() {
-    if effect.sign() != 0 { text += ", {names[i]} {effect}" }
-  }
-
-  text
-}
-
-fn Bridge.describe(self) -> List<Text> {
-  @products.map((name, line) => "{name}: {line.describe()}") + ["total: {@total.describe()}"]
-}
 
 fn last_year() -> List<Row> { [Row("basic", 500, 5_000), Row("premium", 500, 15_000)] }
 fn this_year() -> List<Row> { [Row("basic", 900, 9_900), Row("premium", 300, 9_300)] }
@@ -39,17 +23,17 @@ fn margins() -> Bridge {
 test "more can be sold, at higher prices, while the total falls" {
   bridge = Bridge(last_year(), this_year())
   expect bridge.total.movement() == Fraction(-800, 1)
-  expect bridge.describe() == [
-    "basic: 5000 to 9900, volume 12525/2, mix -4125/2, price 700",
-    "premium: 15000 to 9300, volume -5325/2, mix -6875/2, price 400",
+  expect describe(bridge) == [
+    "basic: 5000 to 9900, volume 6262.5, mix -2062.5, price 700",
+    "premium: 15000 to 9300, volume -2662.5, mix -3437.5, price 400",
     "total: 20000 to 19200, volume 3600, mix -5500, price 1100",
   ]
 }
 
 test "products that don't continue leave the others' effects alone" {
-  expect Bridge(all_last_year(), all_this_year()).describe() == [
-    "basic: 5000 to 9900, volume 12525/2, mix -4125/2, price 700",
-    "premium: 15000 to 9300, volume -5325/2, mix -6875/2, price 400",
+  expect describe(Bridge(all_last_year(), all_this_year())) == [
+    "basic: 5000 to 9900, volume 6262.5, mix -2062.5, price 700",
+    "premium: 15000 to 9300, volume -2662.5, mix -3437.5, price 400",
     "classic: 4000 to -200, lost -4200",
     "delivery: 1000 to 1500, other 500",
     "deluxe: 0 to 6000, new 6000",
@@ -58,8 +42,8 @@ test "products that don't continue leave the others' effects alone" {
 }
 
 test "going back in time, what was lost is new" {
-  expect Bridge(all_this_year(), all_last_year()).total.describe()
-    == "26500 to 25000, volume -3600, mix 5500, price -1100, new 4200, lost -6000, other -500"
+  expect describe(Bridge(all_this_year(), all_last_year())).last()
+    == "total: 26500 to 25000, volume -3600, mix 5500, price -1100, new 4200, lost -6000, other -500"
 }
 
 test "a product may come in several rows, with a return among them" {
@@ -70,47 +54,45 @@ test "a product may come in several rows, with a return among them" {
     Row("basic", -20, -200),
   ]
 
-  expect Bridge(last_year(), rows).describe() == Bridge(last_year(), this_year()).describe()
+  expect describe(Bridge(last_year(), rows)) == describe(Bridge(last_year(), this_year()))
 }
 
 test "selling more of everything alike is only volume" {
-  expect Bridge(last_year(), [Row("basic", 550, 5_500), Row("premium", 550, 16_500)]).describe()
-    == [
-      "basic: 5000 to 5500, volume 500",
-      "premium: 15000 to 16500, volume 1500",
-      "total: 20000 to 22000, volume 2000",
-    ]
+  expect describe(Bridge(last_year(), [Row("basic", 550, 5_500), Row("premium", 550, 16_500)])) == [
+    "basic: 5000 to 5500, volume 500",
+    "premium: 15000 to 16500, volume 1500",
+    "total: 20000 to 22000, volume 2000",
+  ]
 }
 
 test "trading up is only mix, in the total" {
-  expect Bridge(last_year(), [Row("basic", 400, 4_000), Row("premium", 600, 18_000)]).describe()
-    == [
-      "basic: 5000 to 4000, volume -2100, mix 1100",
-      "premium: 15000 to 18000, volume 2100, mix 900",
-      "total: 20000 to 22000, mix 2000",
-    ]
+  expect describe(Bridge(last_year(), [Row("basic", 400, 4_000), Row("premium", 600, 18_000)])) == [
+    "basic: 5000 to 4000, volume -2100, mix 1100",
+    "premium: 15000 to 18000, volume 2100, mix 900",
+    "total: 20000 to 22000, mix 2000",
+  ]
 }
 
 test "effects are exact, and can cancel" {
   bridge = Bridge([Row("tea", Fraction(5, 2), Usd(10))], [Row("tea", 3, Usd(10))])
   expect bridge.total.movement().sign() == 0
-  expect bridge.describe()
+  expect describe(bridge)
     == ["tea: 10 to 10, volume 11/6, price -11/6", "total: 10 to 10, volume 11/6, price -11/6"]
 }
 
-expect margins().total.describe() == "-20 to 110, volume 105/4, mix 135/4, price 70"
+expect describe(margins()).last() == "total: -20 to 110, volume 26.25, mix 33.75, price 70"
 
 test "either list may be empty" {
   rows = [Row("a", 4, 10)]
-  expect Bridge([], rows).describe() == ["a: 0 to 10, new 10", "total: 0 to 10, new 10"]
-  expect Bridge(rows, []).describe() == ["a: 10 to 0, lost -10", "total: 10 to 0, lost -10"]
-  expect Bridge([], []).describe() == ["total: 0 to 0"]
+  expect describe(Bridge([], rows)) == ["a: 0 to 10, new 10", "total: 0 to 10, new 10"]
+  expect describe(Bridge(rows, [])) == ["a: 10 to 0, lost -10", "total: 10 to 0, lost -10"]
+  expect describe(Bridge([], [])) == ["total: 0 to 0"]
 }
 
 test "only the added-up quantity says whether a product is sold" {
   before = [Row("gift", 2, 0), Row("returned", 3, 30), Row("returned", -3, -25)]
   after = [Row("gift", 4, 0), Row("returned", -1, -10)]
-  expect Bridge(before + [Row("pen", 2, 8)], after + [Row("pen", 2, 8)]).describe() == [
+  expect describe(Bridge(before + [Row("pen", 2, 8)], after + [Row("pen", 2, 8)])) == [
     "gift: 0 to 0, volume 25/18, mix -25/18",
     "returned: 5 to -10, other -15",
     "pen: 8 to 8, volume 35/18, mix -35/18",
@@ -124,7 +106,7 @@ test "growth is relative to a line's own amount, and a contribution to the total
   expect bridge.total.growth() == Change.from_percent(-4)
   expect basic.growth() == Change.from_percent(98)
 
-  expect bridge.total.effects().map(effect => bridge.contribution(effect).amount)
+  expect effects(bridge.total).map(effect => bridge.contribution(effect).amount)
     == [180, -275, 55, 0, 0, 0].map(tenths => Fraction(tenths, 10))
   expect bridge.contribution(basic.movement()) == Points(Fraction(245, 10))
   expect bridge.contribution(basic.price) == Points(Fraction(35, 10))
@@ -134,7 +116,7 @@ test "growth is relative to a line's own amount, and a contribution to the total
 test "a new product contributes to growth, but has none of its own" {
   bridge = Bridge(all_last_year(), all_this_year())
   expect bridge.total.growth() == Change.from_percent(6)
-  expect bridge.total.effects().map(effect => bridge.contribution(effect).amount)
+  expect effects(bridge.total).map(effect => bridge.contribution(effect).amount)
     == [144, -220, 44, 240, -168, 20].map(tenths => Fraction(tenths, 10))
 
   expect bridge.contribution(bridge.products["deluxe"].movement()) == Points(24)
@@ -165,7 +147,7 @@ test "a total that starts below zero has no growth, and nothing contributes to i
   expect bridge.total.growth() fails :negative_base
 
   line = each(a, b, bridge.total)
-  expect bridge.contribution(each(line.effects() + [line.movement()])) fails :negative_base
+  expect bridge.contribution(each(effects(line) + [line.movement()])) fails :negative_base
 }
 
 test "nor has one that starts at zero" {
@@ -174,5 +156,5 @@ test "nor has one that starts at zero" {
   expect bridge.total.growth() fails :zero_base
 
   line = each(bridge.products.values() + [bridge.total])
-  expect bridge.contribution(each(line.effects() + [line.movement()])) fails :zero_base
+  expect bridge.contribution(each(effects(line) + [line.movement()])) fails :zero_base
 }
