@@ -1,4 +1,4 @@
-// A shop's yearly report, which uses each of the package's types but the bridge (revenue.stet).
+// A shop's yearly report, which uses each of the package's types but the bridge.
 import percentages { Breakdown, Change, Group, IndexSeries, Share }
 
 type Usd = Decimal(2)

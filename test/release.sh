@@ -21,6 +21,9 @@ awk '
   file { print > file }
 ' "$package/README.md"
 
+# Nothing else runs README.md's programs, so it's a failure if none was found.
+test -s readme1.stet
+
 for program in *.stet; do
   name=${program%.stet}
 
