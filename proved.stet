@@ -15,9 +15,10 @@ import ./src/rational {
   exact, ratios_cancel, same_difference, same_is_transitive, same_product, same_quotient, same_sum,
 }
 import ./src/rounding {
-  a_rounding_is_whole, a_rounding_turns, has_whole_amounts, is_all_whole, is_close, is_near,
-  is_rounding, is_whole, is_within, keeps_what_is_whole, same_whole, same_within, sums_are_near,
-  there_is_one_rounding, whole_at_more_places, whole_effects_stay, whole_sum,
+  a_rounding_is_whole, a_rounding_turns, has_whole_amounts, is_all_whole, is_rounded_total,
+  is_rounded_up_or_down, is_rounding, is_whole, is_off_by_at_most, keeps_what_is_whole, same_whole,
+  same_error, a_sum_is_off_by_a_cent_per_term, there_is_one_rounding, whole_at_more_places,
+  whole_effects_stay, whole_sum,
 }
 import ./src/series { in_proportion }
 
@@ -322,11 +323,11 @@ pub fn a_rounded_total_stays_close(bridge: Bridge, places: Size) -> Figures {
   spec scale = 10.power(places)
 
   claim if succeeds {
-    is_close(result.value(), bridge.total.value(), bridge.products.size, scale)
+    is_rounded_total(result.value(), bridge.total.value(), bridge.products.size, scale)
   }
 
   rounded = bridge.rounded(places)
-  proof the_totals_are_close(rounded, bridge, scale)
+  proof the_total_is_rounded(rounded, bridge, scale)
   rounded.total
 }
 

@@ -98,9 +98,9 @@ pub fn Bridge.contribution(self, amount: any Amount) -> Points fails BaseError {
 // Returns a copy that still adds up, and whose effects have at most `places` decimals. Amounts are
 // never rounded, so it's refused if a product has one with more.
 pub fn Bridge.rounded(self, places: Size) -> Bridge fails RoundingError {
-  spec per_unit = 10.power(places)
+  spec exact_scale = 10.power(places)
 
-  claim if first_at_fault(@products, per_unit) is some(first) {
+  claim if first_at_fault(@products, exact_scale) is some(first) {
     fails :amount_too_precise(name) and name == first
   } else {
     succeeds and result.products.keys() == @products.keys()
@@ -108,8 +108,8 @@ pub fn Bridge.rounded(self, places: Size) -> Bridge fails RoundingError {
 
   claim if succeeds {
     every name, line in @products {
-      has_whole_amounts(line.value(), per_unit)
-        and is_rounding(result.products[name].value(), line.value(), per_unit)
+      has_whole_amounts(line.value(), exact_scale)
+        and is_rounding(result.products[name].value(), line.value(), exact_scale)
     }
   }
 

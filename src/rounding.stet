@@ -1,4 +1,5 @@
-// Rounds one product's figures. A cent is one unit of the last place, and `scale` of them make 1.
+// Rounds the figures of a bridge's products, and defines a right rounding of them and of their
+// total. A cent is one unit of the last place, and `scale` of them make 1.
 part proofs/rounding
 
 import big { Integer }
@@ -26,24 +27,22 @@ pub fn first_too_precise(products: Map<Text, Figures>, scale: Integer) -> Text? 
   }
 
   for name, line in products {
-    if not (is_whole_cents(line.before, scale) and is_whole_cents(line.after, scale)) {
-      return name
-    }
+    if is_too_precise(line.before, scale) or is_too_precise(line.after, scale) { return name }
   }
 
   none
 }
 
-fn is_whole_cents(amount: Fraction, scale: Integer) -> Bool {
+fn is_too_precise(amount: Fraction, scale: Integer) -> Bool {
   proved require scale.value() > 0
-  claim result == is_whole(amount.value(), scale.value())
+  claim result == not is_whole(amount.value(), scale.value())
 
   (top, bottom) = amount.terms()
   division = top.mul(scale).div_rem_truncated(bottom) else panic("a denominator isn't zero")
 
   // Without this step, a caller's release gives up on the proof.
   proof whole_cents_leave_nothing(amount.value(), scale.value())
-  division.remainder.is_zero()
+  not division.remainder.is_zero()
 }
 
 // Nothing is carried from one product to the next, or the rows' order would alter figures.
@@ -92,9 +91,9 @@ fn over_one_denominator(
   c: Fraction,
   scale: Integer,
 ) -> ([Integer; 3], Integer) {
-  claim is_cents_of(result.0[0], result.1.value(), a.value(), scale.value())
-  claim is_cents_of(result.0[1], result.1.value(), b.value(), scale.value())
-  claim is_cents_of(result.0[2], result.1.value(), c.value(), scale.value())
+  claim is_top_of(result.0[0], result.1.value(), a.value(), scale.value())
+  claim is_top_of(result.0[1], result.1.value(), b.value(), scale.value())
+  claim is_top_of(result.0[2], result.1.value(), c.value(), scale.value())
 
   ((a_top, a_bottom), (b_top, b_bottom), (c_top, c_bottom)) = (a.terms(), b.terms(), c.terms())
   tops = [
@@ -115,6 +114,12 @@ pub spec fn whole_cents(amount: Rational, scale: Int) -> Int {
   if amount.bottom > 0 { amount.top * scale / amount.bottom } else { 0 }
 }
 
+// Whether an amount is `top` over `bottom` cents.
+spec fn is_top_of(top: Integer, bottom: Int, amount: Rational, scale: Int) -> Bool {
+  in_cents(amount, scale).same(Rational { top: top.value(), bottom })
+}
+
+// Whether an amount is a whole number of cents.
 pub spec fn is_whole(amount: Rational, scale: Int) -> Bool {
   in_cents(amount, scale).same(exact(whole_cents(amount, scale)))
 }
@@ -123,18 +128,30 @@ pub spec fn has_whole_amounts(line: ExactFigures, scale: Int) -> Bool {
   is_whole(line.before, scale) and is_whole(line.after, scale)
 }
 
+spec fn has_a_whole_rest(line: ExactFigures, scale: Int) -> Bool {
+  is_whole(line.new, scale) and is_whole(line.lost, scale) and is_whole(line.other, scale)
+}
+
+pub spec fn is_all_whole(line: ExactFigures, scale: Int) -> Bool {
+  has_whole_amounts(line, scale)
+    and has_a_whole_rest(line, scale)
+    and is_whole(line.volume, scale)
+    and is_whole(line.mix, scale)
+    and is_whole(line.price, scale)
+}
+
 pub spec fn first_at_fault(products: Map<Text, Figures>, scale: Int) -> Text? {
   products.keys().first_where(name => not has_whole_amounts(products[name].value(), scale))
 }
 
 // Whether `rounded` is a whole number of cents, and less than a cent from `amount`.
-pub spec fn is_near(rounded: Rational, amount: Rational, scale: Int) -> Bool {
+pub spec fn is_rounded_up_or_down(rounded: Rational, amount: Rational, scale: Int) -> Bool {
   error = exact(whole_cents(rounded, scale)).minus(in_cents(amount, scale))
   is_whole(rounded, scale) and -error.bottom < error.top < error.bottom
 }
 
-// The same, for up to `most` cents.
-pub spec fn is_within(rounded: Rational, amount: Rational, most: Int, scale: Int) -> Bool {
+// Whether `rounded` is a whole number of cents, and no more than `most` cents from `amount`.
+pub spec fn is_off_by_at_most(rounded: Rational, amount: Rational, most: Int, scale: Int) -> Bool {
   error = exact(whole_cents(rounded, scale)).minus(in_cents(amount, scale))
   is_whole(rounded, scale) and error.top.abs() <= most * error.bottom
 }
@@ -150,6 +167,7 @@ spec fn is_fair(a: Rational, x: Int, b: Rational, y: Int) -> Bool {
     or (gap.top == -gap.bottom and lead < 0)
 }
 
+// Whether `rounded` is what README.md says that a product's line becomes.
 pub spec fn is_rounding(rounded: ExactFigures, line: ExactFigures, scale: Int) -> Bool {
   (a, x) = (in_cents(line.volume, scale), whole_cents(rounded.volume, scale))
   (b, y) = (in_cents(line.mix, scale), whole_cents(rounded.mix, scale))
@@ -157,9 +175,9 @@ pub spec fn is_rounding(rounded: ExactFigures, line: ExactFigures, scale: Int) -
 
   rounded == ExactFigures { ..line, volume: rounded.volume, mix: rounded.mix, price: rounded.price }
     and rounded.adds_up()
-    and is_near(rounded.volume, line.volume, scale)
-    and is_near(rounded.mix, line.mix, scale)
-    and is_near(rounded.price, line.price, scale)
+    and is_rounded_up_or_down(rounded.volume, line.volume, scale)
+    and is_rounded_up_or_down(rounded.mix, line.mix, scale)
+    and is_rounded_up_or_down(rounded.price, line.price, scale)
     and is_whole(line.new, scale)
     and is_whole(line.lost, scale)
     and is_whole(line.other, scale)
@@ -178,9 +196,14 @@ pub spec fn keeps_what_is_whole(rounded: ExactFigures, line: ExactFigures, scale
   })
 }
 
-// Whether every figure is whole cents, and only volume, mix and price are off, by up to `most`
-// cents.
-pub spec fn is_close(rounded: ExactFigures, line: ExactFigures, most: Int, scale: Int) -> Bool {
+// What's promised of a total: every figure is whole cents, and only volume, mix and price are off,
+// by up to `most` cents.
+pub spec fn is_rounded_total(
+  rounded: ExactFigures,
+  line: ExactFigures,
+  most: Int,
+  scale: Int,
+) -> Bool {
   rounded.same(ExactFigures {
     ..line,
     volume: rounded.volume,
@@ -188,7 +211,7 @@ pub spec fn is_close(rounded: ExactFigures, line: ExactFigures, most: Int, scale
     price: rounded.price,
   })
     and is_all_whole(rounded, scale)
-    and is_within(rounded.volume, line.volume, most, scale)
-    and is_within(rounded.mix, line.mix, most, scale)
-    and is_within(rounded.price, line.price, most, scale)
+    and is_off_by_at_most(rounded.volume, line.volume, most, scale)
+    and is_off_by_at_most(rounded.mix, line.mix, most, scale)
+    and is_off_by_at_most(rounded.price, line.price, most, scale)
 }

@@ -116,19 +116,24 @@ proof fn a_column_is_whole(a: Bridge, scale: Int, column: fn(Figures) -> Fractio
   same_whole(column(a.total).value(), exact_sum(a.products.values().map(column)), scale)
 }
 
-proof fn a_column_is_near(a: Bridge, b: Bridge, scale: Int, column: fn(Figures) -> Fraction) {
+proof fn a_column_is_off_by_a_cent_per_line(
+  a: Bridge,
+  b: Bridge,
+  scale: Int,
+  column: fn(Figures) -> Fraction,
+) {
   require scale > 0, a.products.keys() == b.products.keys()
   require every name, line in b.products {
-    is_near(column(a.products[name]).value(), column(line).value(), scale)
+    is_rounded_up_or_down(column(a.products[name]).value(), column(line).value(), scale)
   }
 
   require column(a.total).value().same(exact_sum(a.products.values().map(column)))
   require column(b.total).value().same(exact_sum(b.products.values().map(column)))
-  claim is_within(column(a.total).value(), column(b.total).value(), b.products.size, scale)
+  claim is_off_by_at_most(column(a.total).value(), column(b.total).value(), b.products.size, scale)
 
   (mine, theirs) = (a.products.values().map(column), b.products.values().map(column))
-  sums_are_near(mine, theirs, scale)
-  same_within(
+  a_sum_is_off_by_a_cent_per_term(mine, theirs, scale)
+  same_error(
     column(a.total).value(),
     column(b.total).value(),
     exact_sum(mine),
@@ -138,9 +143,9 @@ proof fn a_column_is_near(a: Bridge, b: Bridge, scale: Int, column: fn(Figures) 
   )
 }
 
-proof fn the_totals_are_close(rounded: Bridge, bridge: Bridge, scale: Int) {
+proof fn the_total_is_rounded(rounded: Bridge, bridge: Bridge, scale: Int) {
   require scale > 0, is_rounded_copy(rounded, bridge, scale)
-  claim is_close(rounded.total.value(), bridge.total.value(), bridge.products.size, scale)
+  claim is_rounded_total(rounded.total.value(), bridge.total.value(), bridge.products.size, scale)
 
   prove every name, line in bridge.products {
     keeps_what_is_whole(rounded.products[name].value(), line.value(), scale)
@@ -162,9 +167,9 @@ proof fn the_totals_are_close(rounded: Bridge, bridge: Bridge, scale: Int) {
   a_column_is_whole(rounded, scale, line => line.new)
   a_column_is_whole(rounded, scale, line => line.lost)
   a_column_is_whole(rounded, scale, line => line.other)
-  a_column_is_near(rounded, bridge, scale, line => line.volume)
-  a_column_is_near(rounded, bridge, scale, line => line.mix)
-  a_column_is_near(rounded, bridge, scale, line => line.price)
+  a_column_is_off_by_a_cent_per_line(rounded, bridge, scale, line => line.volume)
+  a_column_is_off_by_a_cent_per_line(rounded, bridge, scale, line => line.mix)
+  a_column_is_off_by_a_cent_per_line(rounded, bridge, scale, line => line.price)
 }
 
 proof fn nothing_is_left_to_round(rounded: Bridge, bridge: Bridge, scale: Int) {
@@ -178,7 +183,7 @@ proof fn nothing_is_left_to_round(rounded: Bridge, bridge: Bridge, scale: Int) {
     whole_effects_stay(rounded.products[name].value(), line.value(), scale)
   }
 
-  the_totals_are_close(rounded, bridge, scale)
+  the_total_is_rounded(rounded, bridge, scale)
   a_column_stays(rounded, bridge, line => line.volume)
   a_column_stays(rounded, bridge, line => line.mix)
   a_column_stays(rounded, bridge, line => line.price)

@@ -1,16 +1,13 @@
 // Why dividing three effects together rounds their line.
 part of rounding
 
-spec fn is_cents_of(top: Integer, bottom: Int, amount: Rational, scale: Int) -> Bool {
-  in_cents(amount, scale).same(Rational { top: top.value(), bottom })
-}
-
-spec fn is_cents(amount: Rational, cents: Int, scale: Int) -> Bool {
+// Whether an amount is exactly this many cents.
+spec fn is_worth(amount: Rational, cents: Int, scale: Int) -> Bool {
   amount.same(Rational { top: cents, bottom: scale })
 }
 
 proof fn counts_cents(amount: Rational, cents: Int, scale: Int) {
-  require is_cents(amount, cents, scale)
+  require is_worth(amount, cents, scale)
   claim is_whole(amount, scale) and whole_cents(amount, scale) == cents
 }
 
@@ -20,8 +17,8 @@ proof fn whole_cents_leave_nothing(amount: Rational, scale: Int) {
 }
 
 proof fn cents_add(a: Rational, b: Rational, x: Int, y: Int, scale: Int) {
-  require a.bottom > 0, is_cents(b, y, scale)
-  claim is_cents(a.plus(b), x + y, scale) == is_cents(a, x, scale)
+  require a.bottom > 0, is_worth(b, y, scale)
+  claim is_worth(a.plus(b), x + y, scale) == is_worth(a, x, scale)
 }
 
 // What volume, mix and price have to make together.
@@ -33,13 +30,9 @@ spec fn cents_to_split(line: ExactFigures, scale: Int) -> Int {
     - whole_cents(line.other, scale)
 }
 
-spec fn has_a_whole_rest(line: ExactFigures, scale: Int) -> Bool {
-  is_whole(line.new, scale) and is_whole(line.lost, scale) and is_whole(line.other, scale)
-}
-
 proof fn the_movement_is_whole(line: ExactFigures, scale: Int) {
   require scale > 0, has_whole_amounts(line, scale)
-  claim is_cents(
+  claim is_worth(
     line.movement(),
     whole_cents(line.after, scale) - whole_cents(line.before, scale),
     scale,
@@ -60,7 +53,7 @@ proof fn adding_up_in_cents(line: ExactFigures, scale: Int) {
   require scale > 0, has_whole_amounts(line, scale), has_a_whole_rest(line, scale)
   require line.volume.bottom > 0, line.mix.bottom > 0, line.price.bottom > 0
 
-  claim line.adds_up() == is_cents(split, cents_to_split(line, scale), scale)
+  claim line.adds_up() == is_worth(split, cents_to_split(line, scale), scale)
 
   cents = cents_to_split(line, scale)
   (new, lost, other) =
@@ -81,9 +74,9 @@ proof fn same_as_either(a: Rational, b: Rational, c: Rational) {
 }
 
 spec fn are_tops_of(tops: [Integer; 3], bottom: Int, line: ExactFigures, scale: Int) -> Bool {
-  is_cents_of(tops[0], bottom, line.volume, scale)
-    and is_cents_of(tops[1], bottom, line.mix, scale)
-    and is_cents_of(tops[2], bottom, line.price, scale)
+  is_top_of(tops[0], bottom, line.volume, scale)
+    and is_top_of(tops[1], bottom, line.mix, scale)
+    and is_top_of(tops[2], bottom, line.price, scale)
 }
 
 proof fn the_tops_make_whole_cents(
@@ -114,7 +107,7 @@ proof fn the_tops_make_whole_cents(
   )
 }
 
-proof fn near_in_cents(
+proof fn a_quotient_is_rounded_up_or_down(
   rounded: Rational,
   cents: Int,
   amount: Rational,
@@ -122,9 +115,9 @@ proof fn near_in_cents(
   bottom: Int,
   scale: Int,
 ) {
-  require is_cents(rounded, cents, scale), is_cents_of(top, bottom, amount, scale)
+  require is_worth(rounded, cents, scale), is_top_of(top, bottom, amount, scale)
   require (cents * bottom - top.value()).abs() < bottom
-  claim is_near(rounded, amount, scale) and whole_cents(rounded, scale) == cents
+  claim is_rounded_up_or_down(rounded, amount, scale) and whole_cents(rounded, scale) == cents
 
   same_side(exact(cents).minus(in_cents(amount, scale)), Rational {
     top: cents * bottom - top.value(),
@@ -178,15 +171,15 @@ proof fn dividing_rounds(
     is_settled(tops, cents, 1, 2, bottom)
   require rounded
     == ExactFigures { ..line, volume: rounded.volume, mix: rounded.mix, price: rounded.price }
-  require is_cents(rounded.volume, cents[0].value(), scale),
-    is_cents(rounded.mix, cents[1].value(), scale),
-    is_cents(rounded.price, cents[2].value(), scale)
+  require is_worth(rounded.volume, cents[0].value(), scale),
+    is_worth(rounded.mix, cents[1].value(), scale),
+    is_worth(rounded.price, cents[2].value(), scale)
   claim is_rounding(rounded, line, scale)
 
   (x, y, z) = (cents[0].value(), cents[1].value(), cents[2].value())
-  near_in_cents(rounded.volume, x, line.volume, tops[0], bottom, scale)
-  near_in_cents(rounded.mix, y, line.mix, tops[1], bottom, scale)
-  near_in_cents(rounded.price, z, line.price, tops[2], bottom, scale)
+  a_quotient_is_rounded_up_or_down(rounded.volume, x, line.volume, tops[0], bottom, scale)
+  a_quotient_is_rounded_up_or_down(rounded.mix, y, line.mix, tops[1], bottom, scale)
+  a_quotient_is_rounded_up_or_down(rounded.price, z, line.price, tops[2], bottom, scale)
 
   (a, b, c) = (in_cents(line.volume, scale), in_cents(line.mix, scale), in_cents(line.price, scale))
   settled_is_fair(tops, cents, 0, 1, bottom, a, b)
@@ -202,7 +195,7 @@ proof fn dividing_rounds(
 // What follows from a line's being rounded.
 
 proof fn a_whole_effect_stays(rounded: Rational, amount: Rational, scale: Int) {
-  require scale > 0, is_near(rounded, amount, scale)
+  require scale > 0, is_rounded_up_or_down(rounded, amount, scale)
   claim if is_whole(amount, scale) { rounded.same(amount) }
 
   if is_whole(amount, scale) {
@@ -210,14 +203,6 @@ proof fn a_whole_effect_stays(rounded: Rational, amount: Rational, scale: Int) {
     same_side(exact(x).minus(in_cents(amount, scale)), exact(x - y))
     same_is_transitive(rounded, Rational { top: x, bottom: scale }, amount)
   }
-}
-
-pub spec fn is_all_whole(line: ExactFigures, scale: Int) -> Bool {
-  has_whole_amounts(line, scale)
-    and has_a_whole_rest(line, scale)
-    and is_whole(line.volume, scale)
-    and is_whole(line.mix, scale)
-    and is_whole(line.price, scale)
 }
 
 pub proof fn a_rounding_is_whole(rounded: ExactFigures, line: ExactFigures, scale: Int) {
@@ -297,8 +282,9 @@ proof fn one_more_error(
   scale: Int,
 ) {
   require scale > 0, exact_total.bottom > 0, amount.bottom > 0
-  require is_within(total, exact_total, most, scale), is_near(rounded, amount, scale)
-  claim is_within(total.plus(rounded), exact_total.plus(amount), most + 1, scale)
+  require is_off_by_at_most(total, exact_total, most, scale),
+    is_rounded_up_or_down(rounded, amount, scale)
+  claim is_off_by_at_most(total.plus(rounded), exact_total.plus(amount), most + 1, scale)
 
   (x, y) = (whole_cents(total, scale), whole_cents(rounded, scale))
   (a, b) = (exact(x).minus(in_cents(exact_total, scale)), exact(y).minus(in_cents(amount, scale)))
@@ -307,14 +293,17 @@ proof fn one_more_error(
   prove a.plus(b) == exact(x + y).minus(in_cents(exact_total.plus(amount), scale))
 }
 
-pub proof fn sums_are_near(rounded: [Fraction], amounts: [Fraction], scale: Int) {
+pub proof fn a_sum_is_off_by_a_cent_per_term(rounded: [Fraction], amounts: [Fraction], scale: Int) {
   require scale > 0, rounded.size == amounts.size
-  require every i, term in rounded { is_near(term.value(), amounts[i].value(), scale) }
-  claim is_within(exact_sum(rounded), exact_sum(amounts), rounded.size, scale)
+  require every i, term in rounded {
+    is_rounded_up_or_down(term.value(), amounts[i].value(), scale)
+  }
+
+  claim is_off_by_at_most(exact_sum(rounded), exact_sum(amounts), rounded.size, scale)
 
   if rounded.size > 0 {
     last = rounded.size - 1
-    sums_are_near(rounded[..last], amounts[..last], scale)
+    a_sum_is_off_by_a_cent_per_term(rounded[..last], amounts[..last], scale)
     one_more_error(
       exact_sum(rounded[..last]),
       exact_sum(amounts[..last]),
@@ -331,16 +320,9 @@ proof fn same_bound(a: Rational, b: Rational, most: Int) {
   claim a.top.abs() <= most * a.bottom
 }
 
-pub proof fn same_within(
-  a: Rational,
-  b: Rational,
-  x: Rational,
-  y: Rational,
-  most: Int,
-  scale: Int,
-) {
-  require scale > 0, a.same(x), b.same(y), is_within(x, y, most, scale)
-  claim is_within(a, b, most, scale)
+pub proof fn same_error(a: Rational, b: Rational, x: Rational, y: Rational, most: Int, scale: Int) {
+  require scale > 0, a.same(x), b.same(y), is_off_by_at_most(x, y, most, scale)
+  claim is_off_by_at_most(a, b, most, scale)
 
   cents = exact(whole_cents(x, scale))
   same_whole(a, x, scale)
