@@ -26,11 +26,9 @@ pub type Bridge {
   pub readonly total: Figures,
 }
   // Each line's effects make its movement, and the products' figures make the total's.
-  claim every _, line in @products { line.value().adds_up() }
+  claim every _, line in @products { line.value().is_sound() }
   claim @total.value().adds_up()
   claim @total.value().same(exact_total(@products.values()))
-  // Rounding relies on this to leave a product's new, lost and other alone.
-  claim every _, line in @products { line.value().is_all_or_nothing() }
 
 Bridge is Equal
 
@@ -51,8 +49,7 @@ pub fn Bridge.new(before: [Row], after: [Row]) -> Bridge {
   for at, product in ledger {
     invariant every name: Text { products.has(name) == has_product(ledger[..at], name) }
     invariant every name, line in products { line.value().same(figures_for(name, before, after)) }
-    invariant every _, line in products { line.value().adds_up() }
-    invariant every _, line in products { line.value().is_all_or_nothing() }
+    invariant every _, line in products { line.value().is_sound() }
 
     line = figures_of(product, overall)
     proof figures_follow_from_the_rows(before, after, product, overall, line)
@@ -63,8 +60,7 @@ pub fn Bridge.new(before: [Row], after: [Row]) -> Bridge {
 }
 
 fn with_total(take products: Map<Text, Figures>) -> Bridge {
-  proved require every _, line in products { line.value().adds_up() }
-  proved require every _, line in products { line.value().is_all_or_nothing() }
+  proved require every _, line in products { line.value().is_sound() }
   claim identical(result.products, products)
 
   lines = products.values()

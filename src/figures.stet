@@ -109,6 +109,10 @@ pub spec fn ExactFigures.is_all_or_nothing(self) -> Bool {
     and (@other.top == 0 or @other.same(@movement()))
 }
 
+// What holds of every product's line, rounded or not. Rounding relies on the second part to leave
+// new, lost and other alone.
+pub spec fn ExactFigures.is_sound(self) -> Bool { @adds_up() and @is_all_or_nothing() }
+
 // What a line should become when its periods are swapped.
 pub spec fn ExactFigures.turned(self) -> ExactFigures {
   ExactFigures {

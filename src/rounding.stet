@@ -49,15 +49,13 @@ fn is_too_precise(amount: Fraction, scale: Integer) -> Bool {
 pub fn round_each(products: Map<Text, Figures>, scale: Integer) -> Map<Text, Figures> {
   proved require scale.value() > 0
   proved require every _, line in products { has_whole_amounts(line.value(), scale.value()) }
-  proved require every _, line in products { line.value().adds_up() }
-  proved require every _, line in products { line.value().is_all_or_nothing() }
+  proved require every _, line in products { line.value().is_sound() }
   claim result.keys() == products.keys()
   claim every name, line in products {
     is_rounding(result[name].value(), line.value(), scale.value())
   }
 
-  claim every _, line in result { line.value().adds_up() }
-  claim every _, line in result { line.value().is_all_or_nothing() }
+  claim every _, line in result { line.value().is_sound() }
 
   var rounded = products
   for name, line in products { rounded[name] = round_effects(line, scale) }
@@ -67,7 +65,7 @@ pub fn round_each(products: Map<Text, Figures>, scale: Integer) -> Map<Text, Fig
 // New, lost and other are whole cents already, since each is zero or the whole movement.
 fn round_effects(line: Figures, scale: Integer) -> Figures {
   proved require scale.value() > 0, has_whole_amounts(line.value(), scale.value())
-  proved require line.value().adds_up(), line.value().is_all_or_nothing()
+  proved require line.value().is_sound()
   claim is_rounding(result.value(), line.value(), scale.value())
 
   (tops, bottom) = over_one_denominator(line.volume, line.mix, line.price, scale)

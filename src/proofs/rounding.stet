@@ -85,7 +85,7 @@ proof fn the_tops_make_whole_cents(
   bottom: Int,
   scale: Int,
 ) {
-  require scale > 0, has_whole_amounts(line, scale), line.adds_up(), line.is_all_or_nothing()
+  require scale > 0, has_whole_amounts(line, scale), line.is_sound()
   require line.new.bottom > 0, line.lost.bottom > 0, line.other.bottom > 0
   require are_tops_of(tops, bottom, line, scale)
   claim has_a_whole_rest(line, scale)
