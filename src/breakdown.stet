@@ -82,19 +82,19 @@ pub fn Breakdown.new(groups: [Group]) -> Breakdown fails CountError {
 
   var drivers = List<Driver>()
   for at, group in groups {
-    invariant all_effects(drivers).same(overall.contribution(tally(groups[..at])))
+    invariant all_effects(drivers).same(overall.change_in_pull(tally(groups[..at])))
     invariant drivers.size == at
     invariant every i in 0..at { drivers[i].describes(groups[i], before, after) }
 
     driver = overall.driver(group)
-    proof contributions_add(overall, groups, at, drivers, driver)
+    proof changes_in_pull_add(overall, groups, at, drivers, driver)
     drivers.push(driver)
   }
 
   // Groups' sizes tend to share their factors, which keeps these totals short enough for halves.
   within = Points(sum_by_halves(drivers.map(driver => driver.within.amount)))
   mix = Points(sum_by_halves(drivers.map(driver => driver.mix.amount)))
-  proof everyone_contributes_the_movement(overall, all, drivers, within, mix)
+  proof all_effects_make_the_movement(overall, all, drivers, within, mix)
   Breakdown { before, after, within, mix, drivers }
 }
 
@@ -121,7 +121,7 @@ fn Overall.new(before: Share, after: Share) -> Overall {
 }
 
 fn Overall.driver(self, group: Group) -> Driver {
-  claim total(result.within, result.mix).same(@contribution(group.tally()))
+  claim total(result.within, result.mix).same(@change_in_pull(group.tally()))
   claim result.describes(group, @before, @after)
 
   // A group that's in only one period has no movement of its own, so all of its effect is mix.
@@ -135,7 +135,7 @@ fn Overall.driver(self, group: Group) -> Driver {
   within = Points(mean_times_shift(before.weight, after.weight, before.lead, after.lead))
   mix = Points(mean_times_shift(before.lead, after.lead, before.weight, after.weight))
 
-  proof effects_make_the_contribution(self, group.tally(), before, after, within, mix)
+  proof effects_make_the_change_in_pull(self, group.tally(), before, after, within, mix)
   proof effects_follow_the_formulas(self, group, first, last, before, after, within, mix)
   Driver { name: group.name, within, mix }
 }

@@ -5,7 +5,7 @@ import ./amount { Amount }
 import ./change { BaseError, check_base }
 import ./figures { Figures, add_up, exact_total, same_line_adds_up, same_lines, the_total_adds_up }
 import ./formulas {
-  Trade, continuing_names, figures_for, overall_trade, same_figures, same_standing,
+  Trade, continuing_names, figures_for, overall_trade, same_figures, same_trades_are_sold_alike,
   the_formulas_add_up, trade_of,
 }
 import ./fraction { Fraction, positive_sum, power_of_ten }
@@ -131,7 +131,7 @@ fn Overall.of(continuing: [Product]) -> Overall? {
   before = Sales.pool(continuing.map(product => product.before))
   after = Sales.pool(continuing.map(product => product.after))
   proof pooling_continues(continuing)
-  proof same_standing(trade(before, after), pooled(continuing))
+  proof same_trades_are_sold_alike(trade(before, after), pooled(continuing))
   if not (before.is_sold() and after.is_sold()) { return none }
 
   Overall { before, after, mean_price: mean_price(before, after) }

@@ -19,7 +19,7 @@ spec fn pull_of(part: Int, whole: Int, everyone: Int, baseline: Fraction) -> Rat
   Rational { top: 100 * part * level.bottom - whole * level.top, bottom: everyone * level.bottom }
 }
 
-spec fn Overall.contribution(self, counts: Tally) -> Rational {
+spec fn Overall.change_in_pull(self, counts: Tally) -> Rational {
   pull_of(counts.part_after, counts.whole_after, @after.whole, @baseline)
     .minus(pull_of(counts.part_before, counts.whole_before, @before.whole, @baseline))
 }
@@ -62,7 +62,7 @@ proof fn pull_is_linear(
   same_is_transitive(found.pull(), weight.times(lead), pull)
 }
 
-proof fn effects_make_the_contribution(
+proof fn effects_make_the_change_in_pull(
   overall: Overall,
   counts: Tally,
   before: Standing,
@@ -82,7 +82,7 @@ proof fn effects_make_the_contribution(
   require within.amount.value().same(exact_within), mix.amount.value().same(exact_mix)
   require before.pull().same(old_pull), after.pull().same(new_pull)
 
-  claim total(within, mix).same(overall.contribution(counts))
+  claim total(within, mix).same(overall.change_in_pull(counts))
 
   both = total(within, mix)
   same_sum(both, within.amount.value(), mix.amount.value(), exact_within, exact_mix)
@@ -100,7 +100,7 @@ proof fn one_more_driver(drivers: [Driver], driver: Driver) {
   claim total_mix(drivers + [driver]) == total_mix(drivers).plus(driver.mix.amount.value())
 }
 
-proof fn contributions_add(
+proof fn changes_in_pull_add(
   overall: Overall,
   groups: [Group],
   at: Int,
@@ -108,29 +108,34 @@ proof fn contributions_add(
   driver: Driver,
 ) {
   require 0 <= at < groups.size
-  require all_effects(drivers).same(overall.contribution(tally(groups[..at])))
-  require total(driver.within, driver.mix).same(overall.contribution(groups[at].tally()))
-  claim all_effects(drivers + [driver]).same(overall.contribution(tally(groups[..at + 1])))
+  require all_effects(drivers).same(overall.change_in_pull(tally(groups[..at])))
+  require total(driver.within, driver.mix).same(overall.change_in_pull(groups[at].tally()))
+  claim all_effects(drivers + [driver]).same(overall.change_in_pull(tally(groups[..at + 1])))
 
   both = all_effects(drivers + [driver])
   (earlier, latest) = (all_effects(drivers), total(driver.within, driver.mix))
   (so_far, mine) =
-    (overall.contribution(tally(groups[..at])), overall.contribution(groups[at].tally()))
+    (overall.change_in_pull(tally(groups[..at])), overall.change_in_pull(groups[at].tally()))
   one_more_driver(drivers, driver)
   prove both == earlier.plus(latest)
   same_sum(both, earlier, latest, so_far, mine)
-  contribution_is_linear(overall, tally(groups[..at]), groups[at].tally(), tally(groups[..at + 1]))
+  change_in_pull_is_linear(
+    overall,
+    tally(groups[..at]),
+    groups[at].tally(),
+    tally(groups[..at + 1]),
+  )
 }
 
-proof fn contribution_is_linear(overall: Overall, a: Tally, b: Tally, sum: Tally) {
+proof fn change_in_pull_is_linear(overall: Overall, a: Tally, b: Tally, sum: Tally) {
   require sum.part_before == a.part_before + b.part_before
   require sum.whole_before == a.whole_before + b.whole_before
   require sum.part_after == a.part_after + b.part_after
   require sum.whole_after == a.whole_after + b.whole_after
-  claim overall.contribution(a).plus(overall.contribution(b)).same(overall.contribution(sum))
+  claim overall.change_in_pull(a).plus(overall.change_in_pull(b)).same(overall.change_in_pull(sum))
 
   // All three have the same denominator. Without this step, the search takes many seconds.
-  numerators_add(overall.contribution(a), overall.contribution(b), overall.contribution(sum))
+  numerators_add(overall.change_in_pull(a), overall.change_in_pull(b), overall.change_in_pull(sum))
 }
 
 proof fn numerators_add(a: Rational, b: Rational, sum: Rational) {
@@ -138,7 +143,7 @@ proof fn numerators_add(a: Rational, b: Rational, sum: Rational) {
   claim a.plus(b).same(sum)
 }
 
-proof fn everyone_contributes_the_movement(
+proof fn all_effects_make_the_movement(
   overall: Overall,
   all: Tally,
   drivers: [Driver],
@@ -149,7 +154,7 @@ proof fn everyone_contributes_the_movement(
   spec after = Rational { top: 100 * all.part_after, bottom: all.whole_after }
 
   require all.whole_before == overall.before.whole, all.whole_after == overall.after.whole
-  require all_effects(drivers).same(overall.contribution(all))
+  require all_effects(drivers).same(overall.change_in_pull(all))
   require within.amount.value().same(total_within(drivers))
   require mix.amount.value().same(total_mix(drivers))
 
@@ -163,8 +168,8 @@ proof fn everyone_contributes_the_movement(
     total_within(drivers),
     total_mix(drivers),
   )
-  same_is_transitive(both, all_effects(drivers), overall.contribution(all))
-  prove overall.contribution(all).same(after.minus(before))
+  same_is_transitive(both, all_effects(drivers), overall.change_in_pull(all))
+  prove overall.change_in_pull(all).same(after.minus(before))
 }
 
 // Why each group's effects are those of the formulas. A lead is a percentage less the baseline, so

@@ -7,7 +7,7 @@ pub proof fn same_figures(a: Trade, a_overall: Trade, b: Trade, b_overall: Trade
   require if a.continues() { a_overall.same(b_overall) and a_overall.continues() }
   claim a.figures(a_overall).same(b.figures(b_overall))
 
-  same_standing(a, b)
+  same_trades_are_sold_alike(a, b)
   if a.continues() {
     same_prices(a, b)
     same_mix(a, a_overall, b, b_overall)
@@ -16,7 +16,7 @@ pub proof fn same_figures(a: Trade, a_overall: Trade, b: Trade, b_overall: Trade
   }
 }
 
-pub proof fn same_standing(a: Trade, b: Trade) {
+pub proof fn same_trades_are_sold_alike(a: Trade, b: Trade) {
   require a.same(b)
   claim is_sold(a.before) == is_sold(b.before) and is_sold(a.after) == is_sold(b.after)
 }
@@ -110,10 +110,6 @@ spec fn Trade.swapped(self) -> Trade { Trade { before: @after, after: @before } 
 proof fn what_continues(before: [Row], after: [Row]) {
   claim every name: Text {
     continuing_names(before, after).has(name) == trade_of([name], before, after).continues()
-  }
-
-  prove every name: Text {
-    continuing_names(before, after).has(name) == trade_of([name], before, after).continues()
   } by {
     nothing_is_sold_without_rows(before, name)
   }
@@ -163,7 +159,10 @@ pub proof fn alike_rows_give_the_same_figures(
   what_continues(before, after)
   what_continues(other_before, other_after)
   prove every each: Text { names.has(each) == other_names.has(each) } by {
-    same_standing(trade_of([each], before, after), trade_of([each], other_before, other_after))
+    same_trades_are_sold_alike(
+      trade_of([each], before, after),
+      trade_of([each], other_before, other_after),
+    )
   }
 
   names_are_a_set(other_before, names, other_names)

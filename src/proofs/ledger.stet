@@ -22,10 +22,6 @@ proof fn groups_add_up(rows: [Row], groups: Map<Text, List<Row>>) {
 
   claim every name: Text {
     row_total(groups.get(name) else []) == added_up(rows, [name])
-  }
-
-  prove every name: Text {
-    row_total(groups.get(name) else []) == added_up(rows, [name])
   } by {
     filtering_is_adding_up(rows, name)
     if not groups.has(name) { filter_none(rows, row => row.name == name) }
