@@ -409,9 +409,9 @@ Numbers:
 - The order of a bridge's products, and that the examples print what's shown.
 - That a period with a NaN in it is refused.
 - That a program that uses the package can be released. Its release proves some of the package's claims
-  again, so the package's own release doesn't show this. test/release.sh, which `stet test --scripts`
-  runs, adds the package to a new project for each whole program here and in test/callers/. It releases
-  them, and checks what they print. One uses every part of the package. slow/release.sh, which is run by
+  again, so the package's own release doesn't show this. test/readme.sh and test/release.sh add the package
+  to a new project for each whole program here and in test/callers/. They release them, and check what
+  they print. One uses every part of the package. slow/release.sh, which is run by
   hand, does that with an empty cache, and also fails if a proof takes a long search.
 - That large inputs finish, and that rebasing, splicing, `changes_to`, chains, breakdowns, restated
   ledgers and sums keep pace with plainer jobs of their size (test/time_*.stet). slow/bridge.stet does the
