@@ -9,7 +9,7 @@ cd "$1"
 for program in *.stet; do
   name=${program%.stet}
 
-  # Otherwise each line is shown in a comment, after its `Console.print` or on the next line.
+  # Without that file, each line is shown in a comment, after its `Console.print` or below it.
   if [ ! -e "$name.shown" ]; then
     sed -n '/Console.print/{/  \/\/ /!n; s|.*  // ||p;}' "$program" > "$name.shown"
   fi
