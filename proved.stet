@@ -3,8 +3,8 @@
 part src/proofs/laws
 
 import ./percentages {
-  Amount, BaseError, Breakdown, Bridge, Change, ExactFigures, Figures, Fraction, Group, IndexSeries,
-  Points, Rational, Row,
+  Amount, BaseError, Breakdown, Bridge, Change, Driver, ExactFigures, Figures, Fraction, Group,
+  IndexSeries, Points, Rational, Row, Share,
 }
 import ./src/change { combined_factor }
 import ./src/figures { exact_total, movements_add, same_lines }
@@ -152,15 +152,13 @@ pub fn a_within_effect_goes_the_way_its_group_did(groups: [Group], at: Size) -> 
   before = groups[at].before else return effect.sign() == 0
   after = groups[at].after else return effect.sign() == 0
 
-  spec weight = Rational { top: before.whole, bottom: breakdown.before.whole }.mean(Rational {
-    top: after.whole,
-    bottom: breakdown.after.whole,
-  })
-
-  proof weighting_keeps_the_sign(
-    effect.value(),
-    weight,
-    after.exact_percent().minus(before.exact_percent()),
+  proof a_within_effect_has_its_groups_sign(
+    breakdown.drivers[at],
+    groups[at],
+    before,
+    after,
+    breakdown.before,
+    breakdown.after,
   )
   effect.sign() == after.compare(before)
 }

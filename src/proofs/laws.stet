@@ -22,6 +22,28 @@ proof fn weighting_keeps_the_sign(effect: Rational, weight: Rational, shift: Rat
   claim (effect.top > 0) == (shift.top > 0) and (effect.top < 0) == (shift.top < 0)
 }
 
+proof fn a_within_effect_has_its_groups_sign(
+  driver: Driver,
+  group: Group,
+  before: Share,
+  after: Share,
+  all_before: Share,
+  all_after: Share,
+) {
+  spec effect = driver.within.amount.value()
+  spec order = after.exact_percent().order(before.exact_percent())
+
+  require group.before == before, group.after == after
+  require driver.describes(group, all_before, all_after)
+
+  claim (effect.top > 0) == (order == 1) and (effect.top < 0) == (order == -1)
+
+  old_weight = Rational { top: before.whole, bottom: all_before.whole }
+  new_weight = Rational { top: after.whole, bottom: all_after.whole }
+  shift = after.exact_percent().minus(before.exact_percent())
+  weighting_keeps_the_sign(effect, old_weight.mean(new_weight), shift)
+}
+
 spec fn percent_of(amount: Rational, base: Rational) -> Rational {
   amount.times(exact(100)).over(base)
 }
